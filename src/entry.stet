@@ -1,0 +1,94 @@
+// What has been typed so far, with no separators or affixes. Nothing here knows the field's range,
+// so the range can't get in the way of an edit.
+
+import ./amount { Amount }
+import ./refusal { Refusal }
+
+// `symbols` is plain text such as "-1234.5", or the start of some, such as "-" or "12.". The caret
+// and the anchor count symbols, and the ones between them are selected.
+pub type Entry {
+  pub readonly places: Size,
+  pub readonly symbols: Text = "",
+  pub readonly anchor: Size = 0,
+  pub readonly caret: Size = 0,
+}
+  claim is_start_of_number(@symbols, @places)
+  claim @anchor <= @symbols.size and @caret <= @symbols.size
+
+pub type Motion = left | right | start | end
+
+// An optional minus, and then digits with at most one point, which at most `places` digits follow.
+pub spec fn is_start_of_number(symbols: [u8], places: Int) -> Bool {
+  every i in 0..symbols.size {
+    match symbols[i] {
+      '0'..='9' => true
+      '-' => i == 0
+      '.' => places > 0 and symbols.size - i - 1 <= places and every j in 0..i { symbols[j] != '.' }
+      else => false
+    }
+  }
+}
+
+pub fn Entry.new(places: Size) -> Entry { Entry { places } }
+
+pub fn Entry.selection_start(self) -> Size { min(@anchor, @caret) }
+
+pub fn Entry.selection_end(self) -> Size { max(@anchor, @caret) }
+
+pub fn Entry.select(edit self, anchor: Size, caret: Size) {
+  require anchor <= @symbols.size, caret <= @symbols.size
+
+  (@anchor, @caret) = (anchor, caret)
+}
+
+pub fn Entry.move(edit self, motion: Motion, is_selecting: Bool) {
+  // As in any text box, a plain arrow key leaves a selection by its near end.
+  collapses = @anchor != @caret and not is_selecting
+  caret = match motion {
+    :left => if collapses { @selection_start() } else { max(@caret - 1, 0) }
+    :right => if collapses { @selection_end() } else { min(@caret + 1, @symbols.size) }
+    :start => 0
+    :end => @symbols.size
+  }
+
+  @select(if is_selecting { @anchor } else { caret }, caret)
+}
+
+// Replaces the selection, and leaves the caret after the new symbols.
+pub fn Entry.insert(edit self, inserted: Str) fails Refusal {
+  require inserted.bytes.all(symbol => symbol is '0'..='9' | '-' | '.')
+
+  claim if fails { identical(self, old self) }
+
+  caret = @selection_start() + inserted.size
+  var next = @symbols[..@selection_start()] + inserted + @symbols[@selection_end()..]
+  if next.find_last('-') is some(at) and at > 0 { fail :misplaced_minus }
+  if next.find('.') is some(point) {
+    if next.find_last('.') != point { fail :second_point }
+    if @places == 0 { fail :too_many_places }
+
+    // Zeros at the end of a fraction make way, or nobody could type the cents into "12.00".
+    limit = point + 1 + @places
+    if next.size > limit {
+      is_padding = @symbols.has('.') and caret <= limit and next.bytes[limit..].all(d => d == '0')
+      if not is_padding { fail :too_many_places }
+      next.truncate(limit)
+    }
+  }
+
+  (@symbols, @anchor, @caret) = (next, caret, caret)
+}
+
+// Deletes the selection, or if there's none, whatever that motion would pass over.
+pub fn Entry.delete(edit self, motion: Motion) {
+  if @anchor == @caret { @move(motion, true) }
+  start = @selection_start()
+  rest = @symbols[..start] + @symbols[@selection_end()..]
+  (@symbols, @anchor, @caret) = (rest, start, start)
+}
+
+// Returns the number with all of the entry's places, or none until there's a digit.
+pub fn Entry.value(self) -> Amount? {
+  typed = try Amount.read(@symbols)
+  typed.with_places(@places) else panic("an entry never has too many places")
+}
