@@ -1,7 +1,75 @@
 // Edits a decimal number while separators and affixes rearrange around the caret.
+//
+// Describe a Field once, pass it what the user does, and draw its view after each event. It draws
+// nothing and reads no clock, so it fits any user interface.
 
 pub module
 
 import ./src/amount
+import ./src/entry { Entry }
+import ./src/format
+import ./src/layout { digits_in, lay_out }
+import ./src/options
+import ./src/refusal
 
 pub type Amount = amount.Amount
+pub type Format = format.Format
+pub type FormatError = format.FormatError
+pub type Motion = entry.Motion
+pub type Options = options.Options
+pub type OptionsError = options.OptionsError
+pub type Refusal = refusal.Refusal
+
+pub type Field { format: Format, entry: Entry }
+  claim @format.adds_no_digits()
+
+// What to draw. The caret and the anchor are byte offsets into the text, and what's between them is
+// selected. There's a value as soon as there's a digit.
+pub data View { text: Text, caret: Size, anchor: Size, value: Amount? }
+
+// Returns an empty field.
+pub fn Field.new(options: Options = Options {}) -> Field fails OptionsError {
+  if options.format.problem() is some(problem) { fail :bad_format(problem) }
+  Field { format: options.format, entry: Entry.new(options.places) }
+}
+
+pub fn Field.view(self) -> View {
+  // Regrouping never changes which digits lie before the caret, or before the anchor.
+  claim digits_in(result.text.bytes[..result.caret])
+    == digits_in(@entry.symbols.bytes[..@entry.caret])
+  claim digits_in(result.text.bytes[..result.anchor])
+    == digits_in(@entry.symbols.bytes[..@entry.anchor])
+
+  shown = lay_out(@entry, @format)
+  (caret, anchor) = (shown.stops[@entry.caret], shown.stops[@entry.anchor])
+  View { text: shown.text, caret, anchor, value: @value() }
+}
+
+// Returns exactly the number that's shown, or none if there's no digit yet.
+pub fn Field.value(self) -> Amount? { @entry.value() }
+
+// Types a digit of any script, a minus or the decimal separator, in place of the selection.
+pub fn Field.type_key(edit self, key: Char) fails Refusal {
+  claim if fails { identical(self, old self) }
+
+  symbol = @format.symbol_for(key) else fail :unexpected_key(key)
+  @entry.type_symbol(symbol)
+}
+
+// Deletes the selection, or if there's none, whatever the motion would pass over. So Backspace is
+// `delete(:left)`, and Delete is `delete(:right)`.
+pub fn Field.delete(edit self, motion: Motion) { @entry.delete(motion) }
+
+// Moves the caret, which skips group separators and affixes. Pass `is_selecting` if Shift is down.
+pub fn Field.move(edit self, motion: Motion, is_selecting: Bool = false) {
+  @entry.move(motion, is_selecting)
+}
+
+// Selects between two byte offsets into the view's text. For a click, pass the same one twice. Any
+// offset will do: each end keeps the digits that lie before it.
+pub fn Field.select(edit self, anchor: Int, caret: Int) {
+  shown = lay_out(@entry, @format)
+  @entry.select(shown.symbols_before(anchor), shown.symbols_before(caret))
+}
+
+pub fn Field.select_all(edit self) { @entry.select(0, @entry.symbols.size) }

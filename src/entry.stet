@@ -56,8 +56,13 @@ pub fn Entry.move(edit self, motion: Motion, is_selecting: Bool) {
 
 // Replaces the selection, and leaves the caret after the new symbols.
 pub fn Entry.insert(edit self, inserted: Str) fails Refusal {
-  require inserted.bytes.all(symbol => symbol is '0'..='9' | '-' | '.')
+  proved require every symbol in inserted.bytes { symbol is '0'..='9' | '-' | '.' }
 
+  spec before = (old @symbols).bytes[..(old self).selection_start()] + inserted.bytes
+  spec wanted = before + (old @symbols).bytes[(old self).selection_end()..]
+
+  claim if is_start_of_number(wanted, @places) { succeeds and @symbols.bytes == wanted }
+  claim if succeeds { @anchor == @caret and @symbols.bytes[..@caret] == before }
   claim if fails { identical(self, old self) }
 
   caret = @selection_start() + inserted.size
@@ -77,6 +82,17 @@ pub fn Entry.insert(edit self, inserted: Str) fails Refusal {
   }
 
   (@symbols, @anchor, @caret) = (next, caret, caret)
+}
+
+// Inserts a symbol, except that typing a point just before the point steps over it.
+pub fn Entry.type_symbol(edit self, symbol: Ascii) fails Refusal {
+  require symbol is '0'..='9' | '-' | '.'
+
+  if symbol == '.' and @anchor == @caret and @symbols.get(@caret) == '.' {
+    @move(:right, false)
+  } else {
+    @insert(Text.of([symbol]))
+  }
 }
 
 // Deletes the selection, or if there's none, whatever that motion would pass over.

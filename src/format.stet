@@ -54,6 +54,16 @@ pub spec fn Format.adds_no_digits(self) -> Bool {
     and every byte in @prefix.bytes { not byte.is_digit() }
 }
 
+// Returns the symbol of an entry that a key stands for, if any.
+pub fn Format.symbol_for(self, key: Char) -> Ascii? {
+  if key.is_digit() { return Ascii(Int(key)) }
+  if is_minus(key) { return '-' }
+
+  // A keypad has only one of "." and ",", so either will do unless it's what separates groups.
+  if key == @decimal_separator or (key is '.' | ',' and key != @group_separator) { return '.' }
+  Ascii('0' + try unicode.digit_value(key))
+}
+
 // Says whether this format, or a common one, could start a fraction with `c`.
 pub fn Format.could_be_point(self, c: Char) -> Bool {
   c == @decimal_separator or c is '.' | ',' | '\u{66b}'

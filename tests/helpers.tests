@@ -1,0 +1,26 @@
+import numberfield { Amount, Field, Format, Options }
+
+pub const dollars = Format { prefix: "$" }
+pub const german = Format { decimal_separator: ',', group_separator: '.', suffix: " €" }
+pub const french = Format { decimal_separator: ',', group_separator: '\u{202f}' }
+pub const indian = Format { group_sizes: [3, 2], prefix: "Rs." }
+pub const swiss = Format { group_separator: '’', prefix: "CHF ", minus_follows_prefix: true }
+pub const chinese = Format { group_sizes: [4], suffix: "元" }
+pub const ungrouped = Format { group_sizes: [] }
+pub const formats: List<Format> = [dollars, german, french, indian, swiss, chinese, ungrouped]
+
+pub type FormatIndex = Int where 0 <= it <= 6
+
+pub fn amount(text: Str) -> Amount { Amount.read(text) else panic("that's plain text") }
+
+pub fn typed(keys: Str, options: Options = Options {}) -> Field {
+  var field = Field.new(options)
+  for key in keys.chars { field.type_key(key) }
+  field
+}
+
+// Returns the field's text, with a | at the caret.
+pub fn shown(field: Field) -> Text {
+  view = field.view()
+  "{view.text[..view.caret]}|{view.text[view.caret..]}"
+}

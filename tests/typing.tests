@@ -1,0 +1,75 @@
+import numberfield { Field, Format, Options }
+import ./helpers { amount, dollars, french, german, indian, shown, swiss, typed }
+
+test "separators and affixes appear around the caret" {
+  var field = Field.new(Options { format: dollars }), seen: List<Text> = [shown(field)]
+  for key in "-1234.5".chars {
+    field.type_key(key)
+    seen.push(shown(field))
+  }
+
+  expect seen == ["|", "-$|", "-$1|", "-$12|", "-$123|", "-$1,234|", "-$1,234.|", "-$1,234.5|"]
+  expect field.view().value == amount("-1234.50")
+}
+
+test "each format has its own separators" {
+  expect shown(typed("1234567,8", Options { format: german })) == "1.234.567,8| €"
+  expect shown(typed("1234567.8", Options { format: indian })) == "Rs.12,34,567.8|"
+  expect shown(typed("-1234.5", Options { format: swiss })) == "CHF -1’234.5|"
+}
+
+test "a lone minus or point is kept, and has no value" {
+  keys = each("-", ".", "-.")
+  expect shown(typed(keys)) == "{keys}|"
+  expect typed(keys).value() is none
+}
+
+test "editing in the middle keeps the caret beside its digit" {
+  var field = typed("123456")
+  field.select(1, 1)
+  field.type_key('9')
+  expect shown(field) == "1,9|23,456"
+  field.delete(:left)
+  expect shown(field) == "1|23,456"
+}
+
+test "a separator never takes a key press of its own" {
+  var field = typed("1234567")
+  field.select(2, 2)
+  expect shown(field) == "1|,234,567"
+  field.delete(:right)
+  expect shown(field) == "1|34,567"
+  for _ in 0..3 { field.move(:right) }
+  expect shown(field) == "134,5|67"
+}
+
+test "typing replaces a selection" {
+  var field = typed("1234", Options { format: dollars })
+  field.select_all()
+  expect (field.view().anchor, field.view().caret) == (1, 6)
+  field.type_key('7')
+  expect shown(field) == "$7|"
+}
+
+test "typing the point steps over one that's there" {
+  var field = typed("12.00")
+  field.select(2, 2)
+  for key in ".75".chars { field.type_key(key) }
+  expect shown(field) == "12.75|"
+}
+
+test "other keyboards' digits, minus signs and points work" {
+  expect shown(typed("−١２3")) == "-123|"
+  expect shown(typed("1.5", Options { format: french })) == "1,5|"
+}
+
+test "the group separator isn't taken for a point, and other keys are refused too" {
+  expect typed("1.", Options { format: german }) fails :unexpected_key('.')
+  expect typed(each("1,", "1e", "+", "$", "²")) fails :unexpected_key(_)
+}
+
+test "a misleading format is refused" {
+  expect Field.new(Options { format: Format { group_separator: '.' } }) fails :bad_format(
+    :same_separators
+  )
+}
