@@ -5,11 +5,13 @@
 
 pub module
 
+import big { Integer }
 import ./src/amount
 import ./src/entry { Entry }
 import ./src/format
 import ./src/layout { digits_in, lay_out }
-import ./src/options
+import ./src/options { range_of }
+import ./src/range { Range }
 import ./src/refusal
 
 pub type Amount = amount.Amount
@@ -20,17 +22,25 @@ pub type Options = options.Options
 pub type OptionsError = options.OptionsError
 pub type Refusal = refusal.Refusal
 
-pub type Field { format: Format, entry: Entry }
+pub type Field { format: Format, pads_fraction: Bool, range: Range, entry: Entry }
   claim @format.adds_no_digits()
 
 // What to draw. The caret and the anchor are byte offsets into the text, and what's between them is
 // selected. There's a value as soon as there's a digit.
 pub data View { text: Text, caret: Size, anchor: Size, value: Amount? }
 
+// How a commit ended. `:clamped` holds the limit that the field now shows, and then what was typed.
+pub type Commit = empty | accepted(Amount) | clamped(Amount, Amount)
+
 // Returns an empty field.
 pub fn Field.new(options: Options = Options {}) -> Field fails OptionsError {
   if options.format.problem() is some(problem) { fail :bad_format(problem) }
-  Field { format: options.format, entry: Entry.new(options.places) }
+  Field {
+    format: options.format,
+    pads_fraction: options.pads_fraction,
+    range: range_of(options),
+    entry: Entry.new(options.places),
+  }
 }
 
 pub fn Field.view(self) -> View {
@@ -45,7 +55,8 @@ pub fn Field.view(self) -> View {
   View { text: shown.text, caret, anchor, value: @value() }
 }
 
-// Returns exactly the number that's shown, or none if there's no digit yet.
+// Returns exactly the number that's shown, or none if there's no digit yet. Until it's committed,
+// it may be out of range.
 pub fn Field.value(self) -> Amount? { @entry.value() }
 
 // Types a digit of any script, a minus or the decimal separator, in place of the selection.
@@ -73,3 +84,30 @@ pub fn Field.select(edit self, anchor: Int, caret: Int) {
 }
 
 pub fn Field.select_all(edit self) { @entry.select(0, @entry.symbols.size) }
+
+pub fn Field.clear(edit self) { @entry = Entry.new(@entry.places) }
+
+// Shows a number, such as a saved one. Like typing, this doesn't apply the range.
+pub fn Field.set_value(edit self, value: Amount) fails Refusal {
+  scaled = value.with_places(@entry.places) else fail :too_many_places
+  @show(scaled.units)
+  @move(:end)
+}
+
+// Finishes the entry, as on Enter or when focus leaves. The number is tidied and brought into
+// range, and an entry with no digit, such as a lone minus, is cleared.
+pub fn Field.commit(edit self) -> Commit {
+  typed = @value() else {
+    @clear()
+    return :empty
+  }
+
+  value = Amount { ..typed, units: @range.nearest(typed.units) }
+  @show(value.units)
+  if value.units.compare(typed.units) == 0 { :accepted(value) } else { :clamped(value, typed) }
+}
+
+fn Field.show(edit self, units: Integer) {
+  value = Amount { units, places: @entry.places }
+  @entry.show(if @pads_fraction { value } else { value.without_trailing_zeros() })
+}

@@ -48,4 +48,14 @@ pub fn Amount.with_places(self, places: Size) -> Amount? {
   Amount { units: division.quotient, places }
 }
 
+// Returns the same number with as few places as it needs.
+pub fn Amount.without_trailing_zeros(self) -> Amount {
+  var shortest = self
+  while shortest.places > 0 {
+    shortest = shortest.with_places(shortest.places - 1) else break
+  }
+
+  shortest
+}
+
 fn ten_to(exponent: Size) -> Integer { Integer.from_int(10).pow(exponent) }

@@ -108,3 +108,14 @@ pub fn Entry.value(self) -> Amount? {
   typed = try Amount.read(@symbols)
   typed.with_places(@places) else panic("an entry never has too many places")
 }
+
+// Replaces the whole entry. The caret keeps its distance from the point, as far as there's room, so
+// it stays beside the same column of digits.
+pub fn Entry.show(edit self, amount: Amount) {
+  require amount.places <= @places
+
+  past_point = @caret - @symbols.find_or_end('.')
+  symbols = amount.text()
+  caret = (symbols.find_or_end('.') + past_point).clamp(0, symbols.size)
+  (@symbols, @anchor, @caret) = (symbols, caret, caret)
+}

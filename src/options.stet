@@ -1,20 +1,49 @@
 // How a caller describes a field.
 
+import big { Integer }
+import ./amount { Amount }
 import ./format { Format, FormatError }
+import ./range { Range }
 
 pub data Options {
   format: Format = Format {},
 
   // How many digits may follow the decimal separator.
   places: Size = 2,
+
+  // Whether a finished number shows all of its places, as 1.50, or only those it needs, as 1.5.
+  pads_fraction: Bool = true,
+
+  // The limits, which are allowed values. Write them plainly whatever the format is, as "-1000.5".
+  min: Text? = none,
+  max: Text? = none,
 }
 
-pub type OptionsError = bad_format(FormatError)
+pub type OptionsError =
+  | bad_format(FormatError)
+  | not_a_number(Text)
+  | too_many_places(Text)
+  | min_above_max
 
 pub OptionsError is Shown {
   fn text(self) -> Text {
     match self {
       :bad_format(problem) => problem.message
+      :not_a_number(text) => "\"{text}\" isn't a plain number, such as -1000.5"
+      :too_many_places(text) => "{text} has more decimal places than the field"
+      :min_above_max => "min is above max"
     }
   }
+}
+
+pub fn range_of(options: Options) -> Range fails OptionsError {
+  min = options.min.map(text => units_of(text, options.places))
+  max = options.max.map(text => units_of(text, options.places))
+  Range.between(min, max) else fail :min_above_max
+}
+
+fn units_of(text: Str, places: Size) -> Integer fails OptionsError {
+  written = Amount.read(text) else fail :not_a_number(text)
+  scaled = written.with_places(places) else fail :too_many_places(text)
+  scaled.units
 }
