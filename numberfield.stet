@@ -10,7 +10,7 @@ import ./src/amount
 import ./src/entry { Entry }
 import ./src/format
 import ./src/layout { digits_in, lay_out }
-import ./src/options { range_of }
+import ./src/options { range_of, step_of }
 import ./src/range { Range }
 import ./src/refusal
 
@@ -22,7 +22,13 @@ pub type Options = options.Options
 pub type OptionsError = options.OptionsError
 pub type Refusal = refusal.Refusal
 
-pub type Field { format: Format, pads_fraction: Bool, range: Range, entry: Entry }
+pub type Field {
+  format: Format,
+  pads_fraction: Bool,
+  range: Range,
+  step_units: Integer,
+  entry: Entry,
+}
   claim @format.adds_no_digits()
 
 // What to draw. The caret and the anchor are byte offsets into the text, and what's between them is
@@ -32,6 +38,11 @@ pub data View { text: Text, caret: Size, anchor: Size, value: Amount? }
 // How a commit ended. `:clamped` holds the limit that the field now shows, and then what was typed.
 pub type Commit = empty | accepted(Amount) | clamped(Amount, Amount)
 
+pub table Direction | sign: Int {
+  up                | 1
+  down              | -1
+}
+
 // Returns an empty field.
 pub fn Field.new(options: Options = Options {}) -> Field fails OptionsError {
   if options.format.problem() is some(problem) { fail :bad_format(problem) }
@@ -39,6 +50,7 @@ pub fn Field.new(options: Options = Options {}) -> Field fails OptionsError {
     format: options.format,
     pads_fraction: options.pads_fraction,
     range: range_of(options),
+    step_units: step_of(options),
     entry: Entry.new(options.places),
   }
 }
@@ -105,6 +117,17 @@ pub fn Field.commit(edit self) -> Commit {
   value = Amount { ..typed, units: @range.nearest(typed.units) }
   @show(value.units)
   if value.units.compare(typed.units) == 0 { :accepted(value) } else { :clamped(value, typed) }
+}
+
+// Moves the number by exactly `count` steps, and then brings it into range. An entry with no digit
+// counts as 0.
+pub fn Field.step(edit self, direction: Direction, count: Size = 1) {
+  @take_steps(direction, Integer.from_int(count))
+}
+
+fn Field.take_steps(edit self, direction: Direction, count: Integer) {
+  start = @value()?.units else Integer.from_int(0)
+  @show(@range.nearest(start.add(@step_units.mul(count).mul_int(direction.sign))))
 }
 
 fn Field.show(edit self, units: Integer) {

@@ -17,6 +17,9 @@ pub data Options {
   // The limits, which are allowed values. Write them plainly whatever the format is, as "-1000.5".
   min: Text? = none,
   max: Text? = none,
+
+  // What one step adds or takes away, written as the limits are.
+  step: Text = "1",
 }
 
 pub type OptionsError =
@@ -24,6 +27,7 @@ pub type OptionsError =
   | not_a_number(Text)
   | too_many_places(Text)
   | min_above_max
+  | step_not_positive
 
 pub OptionsError is Shown {
   fn text(self) -> Text {
@@ -32,6 +36,7 @@ pub OptionsError is Shown {
       :not_a_number(text) => "\"{text}\" isn't a plain number, such as -1000.5"
       :too_many_places(text) => "{text} has more decimal places than the field"
       :min_above_max => "min is above max"
+      :step_not_positive => "the step isn't above 0"
     }
   }
 }
@@ -40,6 +45,12 @@ pub fn range_of(options: Options) -> Range fails OptionsError {
   min = options.min.map(text => units_of(text, options.places))
   max = options.max.map(text => units_of(text, options.places))
   Range.between(min, max) else fail :min_above_max
+}
+
+pub fn step_of(options: Options) -> Integer fails OptionsError {
+  step = units_of(options.step, options.places)
+  if step.sign() <= 0 { fail :step_not_positive }
+  step
 }
 
 fn units_of(text: Str, places: Size) -> Integer fails OptionsError {
