@@ -11,6 +11,7 @@ import ./src/entry { Entry }
 import ./src/format
 import ./src/layout { digits_in, lay_out }
 import ./src/options { range_of, step_of }
+import ./src/pace { Pace }
 import ./src/range { Range }
 import ./src/refusal
 
@@ -21,15 +22,21 @@ pub type Motion = entry.Motion
 pub type Options = options.Options
 pub type OptionsError = options.OptionsError
 pub type Refusal = refusal.Refusal
+pub type Speed = pace.Speed
 
 pub type Field {
   format: Format,
   pads_fraction: Bool,
   range: Range,
   step_units: Integer,
+  pace: Pace,
   entry: Entry,
+  hold: Hold? = none,
 }
   claim @format.adds_no_digits()
+
+// A stepper button that's down. Its repeats have been taken up to `counted` after it was pressed.
+type Hold { direction: Direction, pressed_at: MonotonicTime, counted: Duration = 0s }
 
 // What to draw. The caret and the anchor are byte offsets into the text, and what's between them is
 // selected. There's a value as soon as there's a digit.
@@ -51,6 +58,7 @@ pub fn Field.new(options: Options = Options {}) -> Field fails OptionsError {
     pads_fraction: options.pads_fraction,
     range: range_of(options),
     step_units: step_of(options),
+    pace: Pace.from_speeds(options.speeds) else fail :bad_speeds,
     entry: Entry.new(options.places),
   }
 }
@@ -77,11 +85,15 @@ pub fn Field.type_key(edit self, key: Char) fails Refusal {
 
   symbol = @format.symbol_for(key) else fail :unexpected_key(key)
   @entry.type_symbol(symbol)
+  @release()
 }
 
 // Deletes the selection, or if there's none, whatever the motion would pass over. So Backspace is
 // `delete(:left)`, and Delete is `delete(:right)`.
-pub fn Field.delete(edit self, motion: Motion) { @entry.delete(motion) }
+pub fn Field.delete(edit self, motion: Motion) {
+  @entry.delete(motion)
+  @release()
+}
 
 // Moves the caret, which skips group separators and affixes. Pass `is_selecting` if Shift is down.
 pub fn Field.move(edit self, motion: Motion, is_selecting: Bool = false) {
@@ -97,13 +109,17 @@ pub fn Field.select(edit self, anchor: Int, caret: Int) {
 
 pub fn Field.select_all(edit self) { @entry.select(0, @entry.symbols.size) }
 
-pub fn Field.clear(edit self) { @entry = Entry.new(@entry.places) }
+pub fn Field.clear(edit self) {
+  @entry = Entry.new(@entry.places)
+  @release()
+}
 
 // Shows a number, such as a saved one. Like typing, this doesn't apply the range.
 pub fn Field.set_value(edit self, value: Amount) fails Refusal {
   scaled = value.with_places(@entry.places) else fail :too_many_places
   @show(scaled.units)
   @move(:end)
+  @release()
 }
 
 // Finishes the entry, as on Enter or when focus leaves. The number is tidied and brought into
@@ -116,18 +132,50 @@ pub fn Field.commit(edit self) -> Commit {
 
   value = Amount { ..typed, units: @range.nearest(typed.units) }
   @show(value.units)
+  @release()
   if value.units.compare(typed.units) == 0 { :accepted(value) } else { :clamped(value, typed) }
 }
 
 // Moves the number by exactly `count` steps, and then brings it into range. An entry with no digit
 // counts as 0.
 pub fn Field.step(edit self, direction: Direction, count: Size = 1) {
-  @take_steps(direction, Integer.from_int(count))
+  @show(@range.nearest(@units_after(direction, Integer.from_int(count))))
 }
 
-fn Field.take_steps(edit self, direction: Direction, count: Integer) {
+// Takes one step and starts a hold, which lasts until `release`, an edit or a commit, or until a
+// repeat is stopped by a limit. Pressing the held button again does nothing, so a keyboard's own
+// repeats can be passed straight in.
+pub fn Field.press(edit self, direction: Direction, now: MonotonicTime) {
+  if @hold?.direction == direction { return }
+  @step(direction)
+  @hold = Hold { direction, pressed_at: now }
+}
+
+// Takes the steps of a hold that have come due. Call it on every frame, or at `next_tick()`.
+pub fn Field.tick(edit self, now: MonotonicTime) {
+  hold = @hold else return
+  held_for = now - hold.pressed_at
+  due = @pace.steps_by(held_for).sub(@pace.steps_by(hold.counted))
+  if due.sign() <= 0 { return }
+
+  wanted = @units_after(hold.direction, due)
+  reached = @range.nearest(wanted)
+  @show(reached)
+  @hold = if reached == wanted { Hold { ..hold, counted: held_for } } else { none }
+}
+
+// Returns when `tick` next has something to do, or none if it has nothing more.
+pub fn Field.next_tick(self) -> MonotonicTime? {
+  hold = try @hold
+  hold.pressed_at + try @pace.next_repeat(hold.counted)
+}
+
+// Ends a hold. It takes no more steps, so the number stays as the user saw it when they let go.
+pub fn Field.release(edit self) { @hold = none }
+
+fn Field.units_after(self, direction: Direction, count: Integer) -> Integer {
   start = @value()?.units else Integer.from_int(0)
-  @show(@range.nearest(start.add(@step_units.mul(count).mul_int(direction.sign))))
+  start.add(@step_units.mul(count).mul_int(direction.sign))
 }
 
 fn Field.show(edit self, units: Integer) {

@@ -3,6 +3,7 @@
 import big { Integer }
 import ./amount { Amount }
 import ./format { Format, FormatError }
+import ./pace { Speed, default_speeds }
 import ./range { Range }
 
 pub data Options {
@@ -20,6 +21,9 @@ pub data Options {
 
   // What one step adds or takes away, written as the limits are.
   step: Text = "1",
+
+  // How a held button repeats. With [], it steps only once.
+  speeds: List<Speed> = default_speeds,
 }
 
 pub type OptionsError =
@@ -28,6 +32,7 @@ pub type OptionsError =
   | too_many_places(Text)
   | min_above_max
   | step_not_positive
+  | bad_speeds
 
 pub OptionsError is Shown {
   fn text(self) -> Text {
@@ -37,6 +42,7 @@ pub OptionsError is Shown {
       :too_many_places(text) => "{text} has more decimal places than the field"
       :min_above_max => "min is above max"
       :step_not_positive => "the step isn't above 0"
+      :bad_speeds => "speeds have to be in order, with times and steps above 0"
     }
   }
 }
