@@ -12,6 +12,7 @@ import ./src/format
 import ./src/layout { digits_in, lay_out }
 import ./src/options { range_of, step_of }
 import ./src/pace { Pace }
+import ./src/paste { read_paste, without_spare_zeros }
 import ./src/range { Range }
 import ./src/refusal
 
@@ -86,6 +87,21 @@ pub fn Field.type_key(edit self, key: Char) fails Refusal {
   symbol = @format.symbol_for(key) else fail :unexpected_key(key)
   @entry.type_symbol(symbol)
   @release()
+}
+
+// Pastes a number in place of the selection. It may have another country's separators, but if it
+// could mean two numbers, it's refused with both.
+pub fn Field.paste(edit self, text: Str) fails Refusal {
+  claim if fails { identical(self, old self) }
+
+  @paste_symbols(read_paste(text, @format, @entry.places))
+}
+
+// Pastes a number whose meaning is known, such as the reading that the user picked.
+pub fn Field.paste_amount(edit self, reading: Amount) fails Refusal {
+  claim if fails { identical(self, old self) }
+
+  @paste_symbols(reading.text())
 }
 
 // Deletes the selection, or if there's none, whatever the motion would pass over. So Backspace is
@@ -172,6 +188,12 @@ pub fn Field.next_tick(self) -> MonotonicTime? {
 
 // Ends a hold. It takes no more steps, so the number stays as the user saw it when they let go.
 pub fn Field.release(edit self) { @hold = none }
+
+fn Field.paste_symbols(edit self, symbols: Str) fails Refusal {
+  // allow(slow-guard): it's one more pass over text that has just been scanned.
+  @entry.insert(without_spare_zeros(symbols, @entry.places))
+  @release()
+}
 
 fn Field.units_after(self, direction: Direction, count: Integer) -> Integer {
   start = @value()?.units else Integer.from_int(0)

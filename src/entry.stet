@@ -56,7 +56,7 @@ pub fn Entry.move(edit self, motion: Motion, is_selecting: Bool) {
 
 // Replaces the selection, and leaves the caret after the new symbols.
 pub fn Entry.insert(edit self, inserted: Str) fails Refusal {
-  proved require every symbol in inserted.bytes { symbol is '0'..='9' | '-' | '.' }
+  require every symbol in inserted.bytes { symbol is '0'..='9' | '-' | '.' }
 
   spec before = (old @symbols).bytes[..(old self).selection_start()] + inserted.bytes
   spec wanted = before + (old @symbols).bytes[(old self).selection_end()..]

@@ -28,8 +28,8 @@ pub data Options {
 
 pub type OptionsError =
   | bad_format(FormatError)
-  | not_a_number(Text)
-  | too_many_places(Text)
+  | bad_number(Text)
+  | too_precise(Text)
   | min_above_max
   | step_not_positive
   | bad_speeds
@@ -38,8 +38,8 @@ pub OptionsError is Shown {
   fn text(self) -> Text {
     match self {
       :bad_format(problem) => problem.message
-      :not_a_number(text) => "\"{text}\" isn't a plain number, such as -1000.5"
-      :too_many_places(text) => "{text} has more decimal places than the field"
+      :bad_number(text) => "\"{text}\" isn't a plain number, such as -1000.5"
+      :too_precise(text) => "{text} has more decimal places than the field"
       :min_above_max => "min is above max"
       :step_not_positive => "the step isn't above 0"
       :bad_speeds => "speeds have to be in order, with times and steps above 0"
@@ -60,7 +60,7 @@ pub fn step_of(options: Options) -> Integer fails OptionsError {
 }
 
 fn units_of(text: Str, places: Size) -> Integer fails OptionsError {
-  written = Amount.read(text) else fail :not_a_number(text)
-  scaled = written.with_places(places) else fail :too_many_places(text)
+  written = Amount.read(text) else fail :bad_number(text)
+  scaled = written.with_places(places) else fail :too_precise(text)
   scaled.units
 }

@@ -1,6 +1,15 @@
 // Why a key or a paste wasn't taken.
 
-pub type Refusal = unexpected_key(Char) | misplaced_minus | second_point | too_many_places
+import ./amount { Amount }
+
+// `:ambiguous` holds a paste read as a whole number, and then as one with a fraction.
+pub type Refusal =
+  | unexpected_key(Char)
+  | misplaced_minus
+  | second_point
+  | too_many_places
+  | not_a_number
+  | ambiguous(Amount, Amount)
 
 pub Refusal is Shown {
   fn text(self) -> Text {
@@ -9,6 +18,8 @@ pub Refusal is Shown {
       :misplaced_minus => "a minus sign can only come first"
       :second_point => "there's already a decimal separator"
       :too_many_places => "that would be too many decimal places"
+      :not_a_number => "that isn't a number"
+      :ambiguous(whole, fraction) => "that could be {whole} or {fraction}"
     }
   }
 }

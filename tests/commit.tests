@@ -58,6 +58,6 @@ test "a value that's set is never clamped or rounded" {
 
 test "limits that make no sense are refused" {
   expect Field.new(Options { min: "2", max: "1.99" }) fails :min_above_max
-  expect Field.new(Options { max: "1,000" }) fails :not_a_number("1,000")
-  expect Field.new(Options { min: "0.001" }) fails :too_many_places("0.001")
+  expect Field.new(Options { max: "1,000" }) fails :bad_number("1,000")
+  expect Field.new(Options { min: "0.001" }) fails :too_precise("0.001")
 }

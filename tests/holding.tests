@@ -63,13 +63,14 @@ test "a keyboard's repeats don't restart a hold, but the other button does" {
   expect shown(field) == "0|" and field.next_tick() == at(700ms)
 }
 
-type Ending = release | key | delete | clear | set | commit
+type Ending = release | key | paste | delete | clear | set | commit
 
 test "a hold doesn't outlast a release, an edit or a commit" {
   var field = holding_up()
   match each(Ending.all) {
     :release => field.release()
     :key => field.type_key('2')
+    :paste => field.paste("2")
     :delete => field.delete(:left)
     :clear => field.clear()
     :set => field.set_value(amount("9"))

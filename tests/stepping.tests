@@ -42,5 +42,5 @@ test "a step always ends in range" {
 
 test "a step that the field couldn't take exactly is refused" {
   expect Field.new(Options { step: each("0", "-1") }) fails :step_not_positive
-  expect Field.new(Options { step: "0.005" }) fails :too_many_places("0.005")
+  expect Field.new(Options { step: "0.005" }) fails :too_precise("0.005")
 }

@@ -1,0 +1,113 @@
+// Works out which number some pasted text means. It may have been written in any country.
+
+import unicode
+import ./amount { Amount }
+import ./format { Format, is_group_space, is_minus, is_sign, visible }
+import ./refusal { Refusal }
+
+// A number as it was written: runs of ASCII digits, which may be empty, with a mark between each
+// two.
+type Numeral { sign: Text, runs: List<Text>, marks: List<Char> } where runs.size == marks.size + 1
+
+// Returns the symbols of the text's only plausible reading. They keep their zeros, since "000" may
+// be going into the middle of an entry.
+pub fn read_paste(text: Str, format: Format, places: Size) -> Text fails Refusal {
+  numeral = scan(text, format) else fail :not_a_number
+  match (numeral.as_whole(format), numeral.as_fraction(format)) {
+    (none, none) => fail :not_a_number
+    (some(only), none) | (none, some(only)) => only
+    (some(whole), some(fraction)) => {
+      if numeral.is_plainly_whole(format, places) { return whole }
+      fail :ambiguous(amount_of(whole), amount_of(fraction))
+    }
+  }
+}
+
+// Drops zeros that the field has no places for, so that "1.5000" fits where "1.50" does.
+pub fn without_spare_zeros(symbols: Str, places: Size) -> Text {
+  (whole, rest) = symbols.cut('.')
+  fraction = rest else return symbols
+  if fraction.trim_end_chars("0").size > places { return symbols }
+  if places == 0 and whole.bytes.any(symbol => symbol.is_digit()) { return whole }
+  "{whole}.{fraction.first_bytes(places)}"
+}
+
+// Takes off the sign and the field's own affixes. Any other affix is left in, to be refused,
+// because it may change the meaning, as in "5k", "(5)" or another currency.
+fn scan(text: Str, format: Format) -> Numeral? {
+  trimmed = visible(text)
+  (outer_sign, unsigned) = unicode.split_prefix_where(trimmed, is_sign)
+  inside =
+    unicode.trim(unsigned).trim_prefix(visible(format.prefix)).trim_suffix(visible(format.suffix))
+  (inner_sign, body) = unicode.split_prefix_where(unicode.trim(inside), is_sign)
+  signs = (outer_sign + inner_sign).char_list()
+  if signs.size > 1 { return none }
+
+  var runs: List<Text> = [""], marks = List<Char>()
+  for c in unicode.trim(body).chars {
+    if unicode.digit_value(c) is some(digit) {
+      runs[marks.size].add_int(digit)
+    } else {
+      marks.push(with_plain_space(c))
+      runs.push("")
+    }
+  }
+
+  if runs.all(run => run.is_empty()) { return none }
+  Numeral { sign: if signs.any(is_minus) { "-" } else { "" }, runs, marks }
+}
+
+// Reads every mark as a group separator.
+fn Numeral.as_whole(self, format: Format) -> Text? {
+  if is_whole_part(@runs, @marks, format) { @sign + @runs.join("") } else { none }
+}
+
+// Reads the last mark as the decimal separator.
+fn Numeral.as_fraction(self, format: Format) -> Text? {
+  point = try @marks.last()
+  (groups, fraction) = (@runs[..@marks.size], @runs[@marks.size])
+  separators = @marks[..@marks.size - 1]
+  if not format.could_be_point(point) or separators.has(point) { return none }
+  if not is_whole_part(groups, separators, format) { return none }
+
+  // Where commas group, ",500" is likelier to be the end of a longer number than a half.
+  if point == format.group_separator and groups[0].is_empty() { return none }
+  "{@sign}{groups.join("")}.{fraction}"
+}
+
+// "1,234" isn't plausibly a fraction in a field that writes 1234 just so, and has only two places.
+fn Numeral.is_plainly_whole(self, format: Format, places: Size) -> Bool {
+  is_own_grouping(@runs, @marks, format) and @runs[@marks.size].size > places
+}
+
+fn is_whole_part(groups: [Text], separators: [Char], format: Format) -> Bool {
+  first = separators.first() else return true
+  if is_own_grouping(groups, separators, format) { return true }
+  format.could_group(first)
+    and separators.all(separator => separator == first)
+    and (has_sizes(groups, [3]) or has_sizes(groups, [3, 2]))
+}
+
+fn is_own_grouping(groups: [Text], separators: [Char], format: Format) -> Bool {
+  separators.all(separator => separator == with_plain_space(format.group_separator))
+    and has_sizes(groups, format.group_sizes)
+}
+
+// The first group may be short, but can't be only zeros, since nobody writes 500 as "0,500".
+fn has_sizes(groups: [Text], sizes: [Int]) -> Bool {
+  repeating = sizes.last() else return false
+  for at, group in groups {
+    size = sizes.get(groups.size - 1 - at) else repeating
+    fits = if at == 0 { 1 <= group.trim_start_chars("0").size <= size } else { group.size == size }
+    if not fits { return false }
+  }
+
+  true
+}
+
+// Programs swap one kind of space for another as text is copied.
+fn with_plain_space(c: Char) -> Char {
+  if is_group_space(c) { ' ' } else { c }
+}
+
+fn amount_of(reading: Str) -> Amount { Amount.read(reading) else panic("a reading has a digit") }

@@ -1,0 +1,127 @@
+import big { Integer }
+import numberfield { Amount, Field, Format, Options, Refusal }
+import ./helpers { FormatIndex, amount, chinese, dollars, formats, french, german, shown, typed }
+
+fn pasted(text: Str, format: Format = dollars, places: Size = 2) -> Amount? {
+  var field = Field.new(Options { format, places })
+  field.paste(text)
+  field.value()
+}
+
+test "a paste with one reading is taken, in any format" {
+  text = each("1234.5", "1,234.50", "1.234,5", "1 234,50", "1\u{a0}234.5", "1'234.50", "١٬٢٣٤٫٥")
+  expect pasted(text, each(formats)) == amount("1234.50")
+}
+
+test "a mark that can only be one thing isn't ambiguous" {
+  expect pasted(each("1.234.567", "12,34,567"), each(formats)) == amount("1234567.00")
+  expect pasted(each("0,125", "0.125"), each(formats), 3) == amount("0.125")
+}
+
+test "signs, the field's affixes and blank edges are understood" {
+  expect pasted(each("-$5", "$-5", " − $ 5\r\n", "\u{200e}-5.")) == amount("-5.00")
+  expect pasted(each("+5€", "5\u{a0}€"), german) == amount("5.00")
+}
+
+test "a paste with two readings is refused with both" {
+  (text, format, places) = each(
+    ("1,234", dollars, 3),
+    ("1.234", dollars, 3),
+    ("$1.234", dollars, 2),
+    ("1,234", german, 2),
+    ("1.234", french, 0),
+  )
+
+  _ = pasted(text, format, places) catch Refusal(refusal) {
+    expect refusal == :ambiguous(amount("1234"), amount("1.234"))
+    expect "{refusal}" == "that could be 1234 or 1.234"
+    return
+  }
+
+  expect false
+}
+
+test "the field's own grouping wins only over a fraction that it has no places for" {
+  expect pasted("1,500") == amount("1500.00")
+  expect pasted("1.500", german) == amount("1500.00")
+  expect pasted("1.500") fails :ambiguous(_, _)
+  expect pasted("1,2345", chinese, 4) fails :ambiguous(_, _)
+}
+
+test "the range neither settles a doubt nor blocks a paste" {
+  var field = Field.new(Options { places: 3, max: "10" })
+  expect field.paste("1,234") fails :ambiguous(_, _)
+  field.paste_amount(amount("1234"))
+  expect shown(field) == "1,234|"
+}
+
+test "text that might mean something else is refused" {
+  text = each(
+    "",
+    "-",
+    "$",
+    ".",
+    "five",
+    "5k",
+    "€5",
+    "(5)",
+    "5-",
+    "1e3",
+    "1-2",
+    "--5",
+    "-$-5",
+    "1/2",
+    "½",
+    "1\t234",
+    "1\n234",
+    "12 34",
+    "1,23,4",
+    "1.2.3",
+    "1,234 567.8",
+    "1,,234",
+    ",500",
+    "1.234,567.8",
+  )
+
+  expect pasted(text) fails :not_a_number
+}
+
+test "a paste loses spare zeros, but is never rounded" {
+  expect pasted("1.5000") == amount("1.50")
+  expect pasted("12.00", dollars, 0) == amount("12")
+  expect pasted("3.14159") fails :too_many_places
+  expect pasted(each("1,5", ".0"), dollars, 0) fails :too_many_places
+}
+
+test "a paste goes in at the caret" {
+  var field = typed("19")
+  field.move(:left)
+  field.paste("000")
+  expect shown(field) == "10,00|9"
+  expect field.paste("-1") fails :misplaced_minus
+  field.paste(".5")
+  expect shown(field) == "1,000.5|9"
+}
+
+type Places = Int where 0 <= it <= 4
+
+test "what one field shows, another never takes for a different number" (
+  units: i32,
+  places: Places,
+  source: FormatIndex,
+  target: FormatIndex,
+) {
+  // Groups of four are only expected by a field that writes them.
+  if formats[source] == chinese and source != target { return }
+
+  value = Amount { units: Integer.from_int(units), places }
+  var field =
+    Field.new(Options { format: Format { ..formats[source], prefix: "", suffix: "" }, places })
+  field.set_value(value)
+  taken = pasted(field.view().text, formats[target], places) catch Refusal(refusal) {
+    expect refusal is :ambiguous(whole, fraction) and (whole == value or fraction == value)
+    return
+  }
+
+  expect taken == value
+}
