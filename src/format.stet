@@ -39,11 +39,14 @@ pub fn Format.problem(self) -> FormatError? {
 
   if @prefix.bytes.any(byte => byte.is_digit()) { return :bad_prefix }
   for at, c in visible(@prefix).char_list() {
-    if is_sign(c) or (at == 0 and @is_separator(c)) { return :bad_prefix }
+    if unicode.is_digit(c) or is_sign(c) or (at == 0 and @is_separator(c)) { return :bad_prefix }
   }
 
-  (numeric, _) = unicode.split_prefix_where(visible(@suffix), c => c.is_digit() or @is_separator(c))
-  if numeric.bytes.any(byte => byte.is_digit()) { return :bad_suffix }
+  for c in visible(@suffix).chars {
+    if unicode.is_digit(c) { return :bad_suffix }
+    if not @is_separator(c) { break }
+  }
+
   none
 }
 

@@ -14,8 +14,8 @@ test "a format that would make the number misleading is refused" {
 }
 
 test "an affix that looks like part of the number is refused" {
-  expect Format { prefix: each("No 1 ", "R-", " .") }.problem() == :bad_prefix
-  expect Format { suffix: each("0", ",000", " 000") }.problem() == :bad_suffix
+  expect Format { prefix: each("No 1 ", "٣", "R-", " .") }.problem() == :bad_prefix
+  expect Format { suffix: each("0", "٣", ",000", " 000") }.problem() == :bad_suffix
 }
 
 fn boundaries(sizes: [Int]) -> List<Size> {
