@@ -9,7 +9,8 @@ import big { Integer }
 import ./src/amount
 import ./src/entry { Entry }
 import ./src/format
-import ./src/layout { digits_in, lay_out }
+import ./src/layout { lay_out }
+import ./src/meaning { digits_in }
 import ./src/options { range_of, step_of }
 import ./src/pace { Pace }
 import ./src/paste { read_paste, without_spare_zeros }

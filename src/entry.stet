@@ -1,7 +1,9 @@
 // What has been typed so far, with no separators or affixes. Nothing here knows the field's range,
 // so the range can't get in the way of an edit.
 
+import big { power }
 import ./amount { Amount }
+import ./meaning { digits_in, is_start_of_number, places_in, units_in }
 import ./refusal { Refusal }
 
 // `symbols` is plain text such as "-1234.5", or the start of some, such as "-" or "12.". The caret
@@ -16,18 +18,6 @@ pub type Entry {
   claim @anchor <= @symbols.size and @caret <= @symbols.size
 
 pub type Motion = left | right | start | end
-
-// An optional minus, and then digits with at most one point, which at most `places` digits follow.
-pub spec fn is_start_of_number(symbols: [u8], places: Int) -> Bool {
-  every i in 0..symbols.size {
-    match symbols[i] {
-      '0'..='9' => true
-      '-' => i == 0
-      '.' => places > 0 and symbols.size - i - 1 <= places and every j in 0..i { symbols[j] != '.' }
-      else => false
-    }
-  }
-}
 
 pub fn Entry.new(places: Size) -> Entry { Entry { places } }
 
@@ -103,8 +93,18 @@ pub fn Entry.delete(edit self, motion: Motion) {
   (@symbols, @anchor, @caret) = (rest, start, start)
 }
 
+pub spec fn Entry.has_number(self) -> Bool { digits_in(@symbols).size > 0 }
+
+// The number that the symbols spell, counted in the entry's smallest unit.
+pub spec fn Entry.units(self) -> Int {
+  units_in(@symbols) * power(10, @places - places_in(@symbols))
+}
+
 // Returns the number with all of the entry's places, or none until there's a digit.
 pub fn Entry.value(self) -> Amount? {
+  claim (result is not none) == @has_number()
+  claim if result is some(value) { value.places == @places and value.units.value() == @units() }
+
   typed = try Amount.read(@symbols)
   typed.with_places(@places) else panic("an entry never has too many places")
 }
@@ -113,6 +113,9 @@ pub fn Entry.value(self) -> Amount? {
 // it stays beside the same column of digits.
 pub fn Entry.show(edit self, amount: Amount) {
   require amount.places <= @places
+
+  claim @has_number() and @places == old @places
+  claim @units() == amount.units.value() * power(10, @places - amount.places)
 
   past_point = @caret - @symbols.find_or_end('.')
   symbols = amount.text()

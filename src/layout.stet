@@ -2,12 +2,11 @@
 
 import ./entry { Entry }
 import ./format { Format, is_group_boundary }
+import ./meaning { digits_in }
 
 // `stops[n]` is the byte of `text` at which a caret stands when it has n symbols before it. That's
 // right after the last of them, and so before any group separator, but never inside the prefix.
 pub data Layout { text: Text, stops: List<Int> }
-
-pub spec fn digits_in(text: [u8]) -> [u8] { text.filter(byte => '0' <= byte <= '9') }
 
 pub fn lay_out(entry: Entry, format: Format) -> Layout {
   proved require format.adds_no_digits()

@@ -1,0 +1,74 @@
+// What plain text such as "-1234.5" means. The claims are stated in these terms, and no code uses
+// them.
+
+pub spec fn digits_in(text: [u8]) -> [u8] { text.filter(byte => '0' <= byte <= '9') }
+
+// An optional minus, and then digits with at most one point, which at most `places` digits follow.
+pub spec fn is_start_of_number(symbols: [u8], places: Int) -> Bool {
+  every i in 0..symbols.size {
+    match symbols[i] {
+      '0'..='9' => true
+      '-' => i == 0
+      '.' => places > 0 and symbols.size - i - 1 <= places and every j in 0..i { symbols[j] != '.' }
+      else => false
+    }
+  }
+}
+
+// How many digits follow the point.
+pub spec fn places_in(symbols: [u8]) -> Int { max(symbols.size - symbols.find_or_end('.') - 1, 0) }
+
+// The number with its point left out, so -1250 for "-12.50".
+pub spec fn units_in(symbols: [u8]) -> Int {
+  magnitude = value_of_digits(digits_in(symbols), 10)
+  if symbols.size > 0 and symbols[0] == '-' { -magnitude } else { magnitude }
+}
+
+pub spec fn is_all_digits(text: [u8]) -> Bool {
+  every byte in text { '0' <= byte <= '9' }
+}
+
+pub proof fn made_of_parts(text: [u8], sign: [u8], whole: [u8], point: [u8], fraction: [u8]) {
+  require text == sign + whole + point + fraction, is_all_digits(whole), is_all_digits(fraction)
+  require sign == [] or sign == ['-'], point == ['.'] or (point == [] and fraction == [])
+
+  claim digits_in(text) == whole + fraction
+  claim places_in(text) == fraction.size
+
+  prove digits_in(whole) == whole
+  prove digits_in(fraction) == fraction
+  prove digits_in(sign) == [] and digits_in(point) == []
+  prove if point.size > 0 { text[sign.size + whole.size] == '.' }
+  prove every i in 0..sign.size + whole.size { text[i] != '.' }
+}
+
+pub proof fn leading_zeros_add_nothing(zeros: [u8], digits: [u8]) {
+  require every byte in zeros { byte == '0' }
+  decreases zeros.size + digits.size
+
+  claim value_of_digits(zeros + digits, 10) == value_of_digits(digits, 10)
+
+  if digits.size > 0 {
+    leading_zeros_add_nothing(zeros, digits[..digits.size - 1])
+  } else if zeros.size > 0 {
+    leading_zeros_add_nothing(zeros[..zeros.size - 1], digits)
+  }
+}
+
+pub proof fn parts_are_digits(text: [u8], sign: [u8], whole: [u8], point: [u8], fraction: [u8]) {
+  require text == sign + whole + point + fraction, not whole.has('.')
+  require sign == if text.size > 0 and text[0] == '-' { ['-'] } else { [] }
+  require point == ['.'] or (point == [] and fraction == [])
+
+  claim is_all_digits(whole + fraction) == (is_all_digits(whole) and is_all_digits(fraction))
+  claim if is_start_of_number(text, text.size) { is_all_digits(whole) and is_all_digits(fraction) }
+
+  prove every i, byte in whole {
+    text[sign.size + i] == byte and (whole + fraction)[i] == byte
+  }
+
+  prove if point.size > 0 { text[sign.size + whole.size] == '.' }
+  prove every i, byte in fraction {
+    text[sign.size + whole.size + 1 + i] == byte and (whole + fraction)[whole.size + i] == byte
+  }
+}
