@@ -8,9 +8,9 @@ pub module
 import big { Integer }
 import ./src/amount
 import ./src/entry { Entry }
-import ./src/format
+import ./src/format { is_minus }
 import ./src/layout { lay_out }
-import ./src/meaning { digits_in }
+import ./src/meaning { digits_in, is_start_of_number }
 import ./src/options { range_of, step_of }
 import ./src/pace { Pace }
 import ./src/paste { read_paste, without_spare_zeros }
@@ -35,7 +35,7 @@ pub type Field {
   entry: Entry,
   hold: Hold? = none,
 }
-  claim @format.adds_no_digits()
+  claim @format.adds_no_digits() and not is_minus(@format.decimal_separator)
 
 // A stepper button that's down. Its repeats have been taken up to `counted` after it was pressed.
 type Hold { direction: Direction, pressed_at: MonotonicTime, counted: Duration = 0s }
@@ -71,6 +71,7 @@ pub fn Field.view(self) -> View {
     == digits_in(@entry.symbols.bytes[..@entry.caret])
   claim digits_in(result.text.bytes[..result.anchor])
     == digits_in(@entry.symbols.bytes[..@entry.anchor])
+  claim result.value == @value()
 
   shown = lay_out(@entry, @format)
   (caret, anchor) = (shown.stops[@entry.caret], shown.stops[@entry.anchor])
@@ -83,6 +84,19 @@ pub fn Field.value(self) -> Amount? { @entry.value() }
 
 // Types a digit of any script, a minus or the decimal separator, in place of the selection.
 pub fn Field.type_key(edit self, key: Char) fails Refusal {
+  spec before = old @entry
+
+  // Whatever the range is, a key that continues a number is taken.
+  claim every next: u8 {
+    if @is_key_for(key, next)
+        and before.selection_start() == before.symbols.size
+        and is_start_of_number(before.symbols.bytes + [next], before.places) {
+      succeeds
+        and @entry.symbols.bytes == before.symbols.bytes + [next]
+        and @entry.selection_start() == @entry.symbols.size
+    }
+  }
+
   claim if fails { identical(self, old self) }
 
   symbol = @format.symbol_for(key) else fail :unexpected_key(key)
@@ -133,6 +147,9 @@ pub fn Field.clear(edit self) {
 
 // Shows a number, such as a saved one. Like typing, this doesn't apply the range.
 pub fn Field.set_value(edit self, value: Amount) fails Refusal {
+  claim if succeeds { @value() is some(shown) and shown.is_same_number(value) }
+  claim if fails { value.places > @entry.places and identical(self, old self) }
+
   scaled = value.with_places(@entry.places) else fail :too_many_places
   @show(scaled.units)
   @move(:end)
@@ -142,6 +159,19 @@ pub fn Field.set_value(edit self, value: Amount) fails Refusal {
 // Finishes the entry, as on Enter or when focus leaves. The number is tidied and brought into
 // range, and an entry with no digit, such as a lone minus, is cleared.
 pub fn Field.commit(edit self) -> Commit {
+  spec before = old @entry
+
+  claim @entry.has_number() == before.has_number()
+  claim if before.has_number() { @range.is_nearest(@entry.units(), before.units()) }
+
+  // A number that was in range is never changed, and the caller is told of one that is.
+  claim if before.has_number() and @range.has(before.units()) { result is :accepted(_) }
+  claim match result {
+    :empty => not before.has_number()
+    :accepted(value) => @entry.spells(value) and before.spells(value)
+    :clamped(value, typed) => @entry.spells(value) and before.spells(typed)
+  }
+
   typed = @value() else {
     @clear()
     return :empty
@@ -156,6 +186,15 @@ pub fn Field.commit(edit self) -> Commit {
 // Moves the number by exactly `count` steps, and then brings it into range. An entry with no digit
 // counts as 0.
 pub fn Field.step(edit self, direction: Direction, count: Size = 1) {
+  spec start = if (old @entry).has_number() { (old @entry).units() } else { 0 }
+  spec distance = count * (old @step_units).value()
+
+  claim @entry.has_number()
+  claim @range.is_nearest(
+    @entry.units(),
+    if direction is :up { start + distance } else { start - distance },
+  )
+
   @show(@range.nearest(@units_after(direction, Integer.from_int(count))))
 }
 
@@ -170,6 +209,8 @@ pub fn Field.press(edit self, direction: Direction, now: MonotonicTime) {
 
 // Takes the steps of a hold that have come due. Call it on every frame, or at `next_tick()`.
 pub fn Field.tick(edit self, now: MonotonicTime) {
+  claim @entry == old @entry or (@entry.has_number() and @range.has(@entry.units()))
+
   hold = @hold else return
   held_for = now - hold.pressed_at
   due = @pace.steps_by(held_for).sub(@pace.steps_by(hold.counted))
@@ -190,6 +231,10 @@ pub fn Field.next_tick(self) -> MonotonicTime? {
 // Ends a hold. It takes no more steps, so the number stays as the user saw it when they let go.
 pub fn Field.release(edit self) { @hold = none }
 
+spec fn Field.is_key_for(self, key: Char, symbol: u8) -> Bool {
+  if symbol == '.' { key == @format.decimal_separator } else { Int(key) == symbol }
+}
+
 fn Field.paste_symbols(edit self, symbols: Str) fails Refusal {
   // allow(slow-guard): it's one more pass over text that has just been scanned.
   @entry.insert(without_spare_zeros(symbols, @entry.places))
@@ -202,6 +247,10 @@ fn Field.units_after(self, direction: Direction, count: Integer) -> Integer {
 }
 
 fn Field.show(edit self, units: Integer) {
+  claim @entry.has_number()
+    and @entry.units() == units.value()
+    and @entry.places == old @entry.places
+
   value = Amount { units, places: @entry.places }
   @entry.show(if @pads_fraction { value } else { value.without_trailing_zeros() })
 }

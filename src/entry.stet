@@ -100,10 +100,14 @@ pub spec fn Entry.units(self) -> Int {
   units_in(@symbols) * power(10, @places - places_in(@symbols))
 }
 
+pub spec fn Entry.spells(self, value: Amount) -> Bool {
+  @has_number() and value.places == @places and value.units.value() == @units()
+}
+
 // Returns the number with all of the entry's places, or none until there's a digit.
 pub fn Entry.value(self) -> Amount? {
   claim (result is not none) == @has_number()
-  claim if result is some(value) { value.places == @places and value.units.value() == @units() }
+  claim if result is some(value) { @spells(value) }
 
   typed = try Amount.read(@symbols)
   typed.with_places(@places) else panic("an entry never has too many places")
