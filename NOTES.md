@@ -12,3 +12,23 @@
 5. After I commit or step, the number is in range, and committing never changes one that already was.
 6. A step moves my number by exactly the step, and a held button goes as far on a slow machine as on a fast one.
 7. A key or a paste that's refused leaves my entry as it was.
+
+## Other rules
+Typing
+- A minus is only taken at the start, and is taken there even if the range has no negative numbers.
+- A key that would give too many places is refused, except that zeros at the end of the fraction, after the caret, make way for it.
+- Typing the group separator is refused. `.` and `,` otherwise both type the decimal separator, which steps over one that's just after the caret.
+- Digits of any script are accepted, and shown as 0 to 9.
+- Leading zeros stay until a commit or a step, and aren't grouped. An empty field shows no affixes.
+- The caret stands right after the symbol before it, and arrows and deletions skip group separators and affixes.
+
+Pasting
+- A paste may group in the field's own way, or in threes or Indian style with `.`, `,`, a space, an apostrophe or the Arabic separator. The range never decides between readings.
+- It may have a leading sign and the field's own affixes. Other currencies, exponents, parentheses, and tabs or line breaks between digits are refused.
+- Zeros beyond the field's places are dropped, and any other digit there is refused.
+
+Committing and stepping
+- Committing an entry with no digit clears it. Stepping one starts from 0.
+- A step doesn't snap to a multiple of the step. From far outside the range it lands on the nearest limit, whichever button was pressed.
+- After a commit or a step, the caret keeps its distance from the decimal separator.
+- A late tick catches up on all the repeats that were due, and releasing takes none. An edit, a commit or a limit ends a hold.

@@ -1,3 +1,83 @@
 # numberfield
 
-A Stet package for editing a decimal number while separators and affixes rearrange around the caret.
+A Stet package that edits a decimal number while separators and affixes rearrange around the caret. You pass in keys, pastes and stepper buttons, and get back the text, the caret and an exact value. It draws nothing and reads no clock, so it fits any user interface.
+
+Add it with `stet add PATH/TO/THIS/FOLDER ui/numberfield`.
+
+```stet
+import ui/numberfield { Field, Format, Options }
+
+fn main() {
+  var field = Field.new(Options { format: Format { prefix: "$" }, min: "50", step: "0.25" })
+  for key in "1234.5".chars {
+    field.type_key(key) catch refusal { Console.print("{refusal}") }
+  }
+
+  view = field.view()
+  Console.print("{view.text} with the caret at {view.caret}")  // $1,234.5 with the caret at 8
+
+  field.select_all()
+  field.paste("1.500") catch refusal { Console.print("{refusal}") }  // that could be 1500 or 1.500
+
+  field.step(:up)
+  match field.commit() {
+    :accepted(value) => Console.print("saving {value}")  // saving 1234.75
+    :clamped(limit, typed) => Console.print("{typed} is out of range, so it's now {limit}")
+    :empty => Console.print("enter a price")
+  }
+}
+```
+
+[demo/main.stet](demo/main.stet) is a longer session, with a held button. Run it with `stet run demo/main.stet`.
+
+## Calls
+
+| When | Call |
+|-|-|
+| A character is typed | `type_key(key)` |
+| Backspace, Delete | `delete(:left)`, `delete(:right)` |
+| Arrows, Home, End | `move(:left)`, `:right`, `:start` or `:end`, with `is_selecting: true` for Shift |
+| A click or a drag | `select(anchor, caret)`, `select_all()` |
+| A paste | `paste(text)`. If it fails with `:ambiguous(a, b)`, show both, and give the user's choice to `paste_amount` |
+| One step, or a page of them | `step(:up)`, `step(:down, 10)` |
+| A stepper button is held | `press(:up, now)`, then `tick(now)` on each frame or at `next_tick()`, then `release()` |
+| Enter, or focus leaves | `commit()` |
+| Loading a value | `set_value(amount)`, `clear()` |
+| After any of those | `view()`, which has `text`, `caret`, `anchor` and `value` |
+
+The caret and the anchor are byte offsets into the text, so `view.text[..view.caret]` is what lies before the caret. `value` is none for an entry with no digit, such as a lone minus, and may be out of range until it's committed.
+
+A value is an `Amount`, an exact decimal of any size. `amount.to<Usd>()` and `Amount.of(price)` convert to and from your own Decimal types, and `"{amount}"` and `Amount.read(text)` to and from plain text.
+
+## Options
+
+| Option | Default | Meaning |
+|-|-|-|
+| `format.decimal_separator`, `format.group_separator` | `'.'`, `','` | |
+| `format.group_sizes` | `[3]` | From the right, and the last repeats. `[3, 2]` writes 12,34,567, and `[]` doesn't group |
+| `format.prefix`, `format.suffix` | `""` | |
+| `format.minus_follows_prefix` | `false` | `€ -5` in place of `-€ 5` |
+| `places` | `2` | The most digits after the decimal separator |
+| `pads_fraction` | `true` | Whether a finished number shows as 1.50 or as 1.5 |
+| `min`, `max`, `step` | none, none, `"1"` | Plain text, such as `"-1000.5"` |
+| `speeds` | Repeats after 0.4 s, and speeds up at 1.5, 3 and 6 s | A list of `Speed { after, interval, steps }` |
+
+`Field.new` fails if the options contradict each other, or would make the number misleading.
+
+## What's proved
+
+These hold for every call that returns.
+
+- The digits before the caret in the view are the digits before it in the ungrouped entry, in every format.
+- The value is exactly the number that the entry spells, and there is one exactly when the entry has a digit.
+- Whatever the range is, a digit, `-` or decimal separator typed at the end is taken if it continues a number that fits the places.
+- Committing leaves a number that's in range unchanged. It moves any other to the nearest limit, and says so.
+- `step` moves the number by exactly that many steps, or to the nearest limit if that would be out of range. A `tick` that changes the number leaves it in range.
+- A refused key, paste or `set_value` changes nothing.
+
+## What's only tested
+
+- Which readings a paste has, and so which pastes are refused as ambiguous.
+- Where the sign, separators and affixes are written, and how clicks, arrows and deletions move the caret. Whole sessions are compared with a plain model.
+- How many steps a held button takes, and that this doesn't depend on how often it's ticked.
+- That no call panics. Some indexes and sizes are checked at run time.
