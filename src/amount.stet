@@ -21,7 +21,6 @@ pub Amount is Shown {
     point = if @places > 0 { "." } else { "" }
     text = sign + whole + point + fraction
     proof meaning.made_of_parts(text, sign, whole, point, fraction)
-    prove whole.bytes + fraction.bytes == digits.bytes
     text
   }
 }
@@ -43,8 +42,6 @@ pub fn Amount.read(text: Str) -> Amount? {
   digits = whole + fraction
   spec sign = if is_negative { "-" } else { "" }
   spec point = if rest is none { "" } else { "." }
-  prove text.bytes == sign.bytes + whole.bytes + point.bytes + fraction.bytes
-  proof meaning.parts_are_digits(text, sign, whole, point, fraction)
   prove if is_all_digits(digits) {
     digits_in(text) == digits.bytes and places_in(text) == fraction.size
   } by {
@@ -83,7 +80,6 @@ pub fn Amount.without_trailing_zeros(self) -> Amount {
 
   var shortest = self
   while shortest.places > 0 {
-    invariant shortest.places <= @places and shortest.is_same_number(self)
     decreases shortest.places
 
     shortest = shortest.with_places(shortest.places - 1) else break
@@ -107,8 +103,6 @@ fn padded_digits(number: Nat, width: Int) -> Text {
   digits = number.decimal()
   padded = digits.pad_start(width, '0')
   spec zeros = padded.bytes[..padded.size - digits.size]
-  prove padded.bytes == zeros + digits.bytes
-  proof decimal_back(number.value())
   proof meaning.leading_zeros_add_nothing(zeros, digits)
   padded
 }

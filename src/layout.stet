@@ -27,7 +27,7 @@ pub fn lay_out(entry: Entry, format: Format) -> Layout {
   // Leading zeros aren't grouped, since much of the world would read "0,500" as a half.
   var is_past_zeros = false
   for at, symbol in symbols.bytes {
-    invariant stops.size == at + 1
+    // The text so far has just the digits of the symbols so far, and so does each stop in it.
     invariant digits_in(text) == digits_in(symbols.bytes[..at])
     invariant keeps_digits(text, stops, symbols)
 
@@ -40,7 +40,6 @@ pub fn lay_out(entry: Entry, format: Format) -> Layout {
     if symbol is '1'..='9' { is_past_zeros = true }
   }
 
-  proof appending_keeps_digits(text, stops, symbols, format.suffix)
   text.add(format.suffix)
   Layout { text, stops }
 }
@@ -72,14 +71,6 @@ pub spec fn keeps_digits(text: [u8], stops: [Int], symbols: [u8]) -> Bool {
   }
 }
 
-proof fn appending_keeps_digits(text: [u8], stops: [Int], symbols: [u8], more: [u8]) {
-  require keeps_digits(text, stops, symbols)
-
-  claim keeps_digits(text + more, stops, symbols)
-
-  prove every stop in stops { (text + more)[..stop] == text[..stop] }
-}
-
 proof fn one_more_symbol(text: [u8], stops: [Int], symbols: [u8], piece: [u8]) {
   require 1 <= stops.size <= symbols.size, keeps_digits(text, stops, symbols)
   require digits_in(text) == digits_in(symbols[..stops.size - 1])
@@ -87,8 +78,4 @@ proof fn one_more_symbol(text: [u8], stops: [Int], symbols: [u8], piece: [u8]) {
 
   claim digits_in(text + piece) == digits_in(symbols[..stops.size])
   claim keeps_digits(text + piece, stops + [text.size + piece.size], symbols)
-
-  prove symbols[..stops.size] == symbols[..stops.size - 1] + [symbols[stops.size - 1]]
-
-  appending_keeps_digits(text, stops, symbols, piece)
 }

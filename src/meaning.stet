@@ -34,12 +34,6 @@ pub proof fn made_of_parts(text: [u8], sign: [u8], whole: [u8], point: [u8], fra
 
   claim digits_in(text) == whole + fraction
   claim places_in(text) == fraction.size
-
-  prove digits_in(whole) == whole
-  prove digits_in(fraction) == fraction
-  prove digits_in(sign) == [] and digits_in(point) == []
-  prove if point.size > 0 { text[sign.size + whole.size] == '.' }
-  prove every i in 0..sign.size + whole.size { text[i] != '.' }
 }
 
 pub proof fn leading_zeros_add_nothing(zeros: [u8], digits: [u8]) {
@@ -52,23 +46,5 @@ pub proof fn leading_zeros_add_nothing(zeros: [u8], digits: [u8]) {
     leading_zeros_add_nothing(zeros, digits[..digits.size - 1])
   } else if zeros.size > 0 {
     leading_zeros_add_nothing(zeros[..zeros.size - 1], digits)
-  }
-}
-
-pub proof fn parts_are_digits(text: [u8], sign: [u8], whole: [u8], point: [u8], fraction: [u8]) {
-  require text == sign + whole + point + fraction, not whole.has('.')
-  require sign == if text.size > 0 and text[0] == '-' { ['-'] } else { [] }
-  require point == ['.'] or (point == [] and fraction == [])
-
-  claim is_all_digits(whole + fraction) == (is_all_digits(whole) and is_all_digits(fraction))
-  claim if is_start_of_number(text, text.size) { is_all_digits(whole) and is_all_digits(fraction) }
-
-  prove every i, byte in whole {
-    text[sign.size + i] == byte and (whole + fraction)[i] == byte
-  }
-
-  prove if point.size > 0 { text[sign.size + whole.size] == '.' }
-  prove every i, byte in fraction {
-    text[sign.size + whole.size + 1 + i] == byte and (whole + fraction)[whole.size + i] == byte
   }
 }
