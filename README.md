@@ -80,4 +80,5 @@ These hold for every call that returns.
 - Which readings a paste has, and so which pastes are refused as ambiguous.
 - Where the sign, separators and affixes are written, and how clicks, arrows and deletions move the caret. Whole sessions are compared with a plain model.
 - How many steps a held button takes, and that this doesn't depend on how often it's ticked.
+- That `Field.new` sets up the range and the step that the options give.
 - That no call panics. Some indexes and sizes are checked at run time.

@@ -162,10 +162,10 @@ pub fn Field.commit(edit self) -> Commit {
   spec before = old @entry
 
   claim @entry.has_number() == before.has_number()
-  claim if before.has_number() { @range.is_nearest(@entry.units(), before.units()) }
+  claim if before.has_number() { (old @range).is_nearest(@entry.units(), before.units()) }
 
   // A number that was in range is never changed, and the caller is told of one that is.
-  claim if before.has_number() and @range.has(before.units()) { result is :accepted(_) }
+  claim if before.has_number() and (old @range).has(before.units()) { result is :accepted(_) }
   claim match result {
     :empty => not before.has_number()
     :accepted(value) => @entry.spells(value) and before.spells(value)
@@ -190,7 +190,7 @@ pub fn Field.step(edit self, direction: Direction, count: Size = 1) {
   spec distance = count * (old @step_units).value()
 
   claim @entry.has_number()
-  claim @range.is_nearest(
+  claim (old @range).is_nearest(
     @entry.units(),
     if direction is :up { start + distance } else { start - distance },
   )
@@ -209,7 +209,7 @@ pub fn Field.press(edit self, direction: Direction, now: MonotonicTime) {
 
 // Takes the steps of a hold that have come due. Call it on every frame, or at `next_tick()`.
 pub fn Field.tick(edit self, now: MonotonicTime) {
-  claim @entry == old @entry or (@entry.has_number() and @range.has(@entry.units()))
+  claim @entry == old @entry or (@entry.has_number() and (old @range).has(@entry.units()))
 
   hold = @hold else return
   held_for = now - hold.pressed_at
