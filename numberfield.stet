@@ -11,7 +11,7 @@ import ./src/entry { Entry }
 import ./src/format { is_minus }
 import ./src/layout { lay_out }
 import ./src/meaning { digits_in, is_start_of_number }
-import ./src/options { range_of, step_of }
+import ./src/options { is_range_of, is_step_of, range_of, step_of }
 import ./src/pace { Pace }
 import ./src/paste { read_paste, without_spare_zeros }
 import ./src/range { Range }
@@ -36,6 +36,13 @@ pub type Field {
   hold: Hold? = none,
 }
   claim @format.adds_no_digits() and not is_minus(@format.decimal_separator)
+  claim @step_units.value() > 0
+
+  // The range, the step, the format, the places and the speeds stay as the options gave them.
+  claim every method {
+    identical(self, Field { ..old self, entry: @entry, hold: @hold })
+      and @entry.places == old @entry.places
+  }
 
 // A stepper button that's down. Its repeats have been taken up to `counted` after it was pressed.
 type Hold { direction: Direction, pressed_at: MonotonicTime, counted: Duration = 0s }
@@ -54,6 +61,19 @@ pub table Direction | sign: Int {
 
 // Returns an empty field.
 pub fn Field.new(options: Options = Options {}) -> Field fails OptionsError {
+  claim if succeeds {
+    result.format == options.format
+      and result.pads_fraction == options.pads_fraction
+      and result.pace.speeds == options.speeds
+      and result.entry.places == options.places
+  }
+
+  claim if succeeds {
+    is_range_of(result.range, options) and is_step_of(result.step_units, options)
+  }
+
+  claim if succeeds { result.entry.symbols.is_empty() and result.hold is none }
+
   if options.format.problem() is some(problem) { fail :bad_format(problem) }
   Field {
     format: options.format,
@@ -247,9 +267,7 @@ fn Field.units_after(self, direction: Direction, count: Integer) -> Integer {
 }
 
 fn Field.show(edit self, units: Integer) {
-  claim @entry.has_number()
-    and @entry.units() == units.value()
-    and @entry.places == old @entry.places
+  claim @entry.has_number() and @entry.units() == units.value()
 
   value = Amount { units, places: @entry.places }
   @entry.show(if @pads_fraction { value } else { value.without_trailing_zeros() })

@@ -1,6 +1,8 @@
 // What plain text such as "-1234.5" means. The claims are stated in these terms, and no code uses
 // them.
 
+import big { power }
+
 pub spec fn digits_in(text: [u8]) -> [u8] { text.filter(byte => '0' <= byte <= '9') }
 
 // An optional minus, and then digits with at most one point, which at most `places` digits follow.
@@ -22,6 +24,15 @@ pub spec fn places_in(symbols: [u8]) -> Int { max(symbols.size - symbols.find_or
 pub spec fn units_in(symbols: [u8]) -> Int {
   magnitude = value_of_digits(digits_in(symbols), 10)
   if symbols.size > 0 and symbols[0] == '-' { -magnitude } else { magnitude }
+}
+
+// The text is exactly the number `units / 10^places`.
+pub spec fn is_written_as(units: Int, places: Int, text: [u8]) -> Bool {
+  if places <= places_in(text) {
+    units * power(10, places_in(text) - places) == units_in(text)
+  } else {
+    units_in(text) * power(10, places - places_in(text)) == units
+  }
 }
 
 pub spec fn is_all_digits(text: [u8]) -> Bool {

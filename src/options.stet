@@ -3,6 +3,7 @@
 import big { Integer }
 import ./amount { Amount }
 import ./format { Format, FormatError }
+import ./meaning { is_written_as }
 import ./pace { Speed, default_speeds }
 import ./range { Range }
 
@@ -47,19 +48,39 @@ pub OptionsError is Shown {
   }
 }
 
+pub spec fn is_range_of(range: Range, options: Options) -> Bool {
+  is_limit(range.min, options.places, options.min)
+    and is_limit(range.max, options.places, options.max)
+}
+
+pub spec fn is_step_of(units: Integer, options: Options) -> Bool {
+  is_written_as(units.value(), options.places, options.step)
+}
+
+spec fn is_limit(limit: Integer?, places: Int, written: Text?) -> Bool {
+  text = written else return limit is none
+  limit is some(units) and is_written_as(units.value(), places, text)
+}
+
 pub fn range_of(options: Options) -> Range fails OptionsError {
+  claim if succeeds { is_range_of(result, options) }
+
   min = options.min.map(text => units_of(text, options.places))
   max = options.max.map(text => units_of(text, options.places))
   Range.between(min, max) else fail :min_above_max
 }
 
 pub fn step_of(options: Options) -> Integer fails OptionsError {
+  claim if succeeds { is_step_of(result, options) and result.value() > 0 }
+
   step = units_of(options.step, options.places)
   if step.sign() <= 0 { fail :step_not_positive }
   step
 }
 
 fn units_of(text: Str, places: Size) -> Integer fails OptionsError {
+  claim if succeeds { is_written_as(result.value(), places, text) }
+
   written = Amount.read(text) else fail :bad_number(text)
   scaled = written.with_places(places) else fail :too_precise(text)
   scaled.units

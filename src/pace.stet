@@ -14,7 +14,7 @@ pub const default_speeds: List<Speed> = [
   Speed { after: 6s, interval: 50ms, steps: 100 },
 ]
 
-pub type Pace { speeds: List<Speed> }
+pub type Pace { pub readonly speeds: List<Speed> }
   claim every speed in @speeds { speed.after > 0s and speed.interval > 0s and speed.steps > 0 }
 
 // Returns none unless each speed begins later than the one before, and all its parts are positive.

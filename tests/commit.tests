@@ -56,6 +56,16 @@ test "a value that's set is never clamped or rounded" {
   expect field.value() == amount("12345.50")
 }
 
+test "the range and the step still apply after a value is set or cleared" {
+  var field = Field.new(Options { ..limited, step: "0.25" })
+  field.set_value(amount("5000"))
+  expect field.commit() == :clamped(amount("1000.00"), amount("5000.00"))
+  field.clear()
+  field.step(:down)
+  field.step(:up)
+  expect field.value() == amount("50.25")
+}
+
 test "limits that make no sense are refused" {
   expect Field.new(Options { min: "2", max: "1.99" }) fails :min_above_max
   expect Field.new(Options { max: "1,000" }) fails :bad_number("1,000")
