@@ -9,7 +9,7 @@ import big { Integer }
 import ./src/amount
 import ./src/entry { Entry }
 import ./src/format { is_minus }
-import ./src/layout { lay_out }
+import ./src/layout { lay_out, offset_keeps_digits }
 import ./src/meaning { digits_in, is_start_of_number }
 import ./src/options { is_range_of, is_step_of, range_of, step_of }
 import ./src/pace { Pace }
@@ -142,25 +142,59 @@ pub fn Field.paste_amount(edit self, reading: Amount) fails Refusal {
 // Deletes the selection, or if there's none, whatever the motion would pass over. So Backspace is
 // `delete(:left)`, and Delete is `delete(:right)`.
 pub fn Field.delete(edit self, motion: Motion) {
+  spec before = old @entry
+  spec far_end = if before.anchor == before.caret { before.reach(motion) } else { before.anchor }
+  spec start = min(before.caret, far_end)
+  spec end = max(before.caret, far_end)
+
+  claim @entry.symbols.bytes == before.symbols.bytes[..start] + before.symbols.bytes[end..]
+  claim @entry.anchor == start and @entry.caret == start
+
   @entry.delete(motion)
   @release()
 }
 
 // Moves the caret, which skips group separators and affixes. Pass `is_selecting` if Shift is down.
 pub fn Field.move(edit self, motion: Motion, is_selecting: Bool = false) {
+  spec before = old @entry
+  spec leaves_selection = before.anchor != before.caret and not is_selecting
+
+  claim @entry.symbols == before.symbols
+  claim @entry.anchor == if is_selecting { before.anchor } else { @entry.caret }
+  claim @entry.caret == match motion {
+    :left if leaves_selection => min(before.anchor, before.caret)
+    :right if leaves_selection => max(before.anchor, before.caret)
+    else => before.reach(motion)
+  }
+
   @entry.move(motion, is_selecting)
 }
 
 // Selects between two byte offsets into the view's text. For a click, pass the same one twice. Any
 // offset will do: each end keeps the digits that lie before it.
 pub fn Field.select(edit self, anchor: Int, caret: Int) {
+  claim @entry.symbols == old @entry.symbols
+  claim if (old self).view() returns view {
+    digits_in(@entry.symbols.bytes[..@entry.anchor]) == @digits_before(view.text, anchor)
+      and digits_in(@entry.symbols.bytes[..@entry.caret]) == @digits_before(view.text, caret)
+  }
+
   shown = lay_out(@entry, @format)
   @entry.select(shown.symbols_before(anchor), shown.symbols_before(caret))
+  proof offset_keeps_digits(shown, @entry.symbols, anchor, @entry.anchor)
+  proof offset_keeps_digits(shown, @entry.symbols, caret, @entry.caret)
 }
 
-pub fn Field.select_all(edit self) { @entry.select(0, @entry.symbols.size) }
+pub fn Field.select_all(edit self) {
+  claim @entry.symbols == old @entry.symbols
+  claim @entry.anchor == 0 and @entry.caret == @entry.symbols.size
+
+  @entry.select(0, @entry.symbols.size)
+}
 
 pub fn Field.clear(edit self) {
+  claim @entry.symbols.is_empty()
+
   @entry = Entry.new(@entry.places)
   @release()
 }
@@ -253,6 +287,11 @@ pub fn Field.release(edit self) { @hold = none }
 
 spec fn Field.is_key_for(self, key: Char, symbol: u8) -> Bool {
   if symbol == '.' { key == @format.decimal_separator } else { Int(key) == symbol }
+}
+
+// The digits before any offset into the view's text. Those of a suffix such as "m2" don't count.
+spec fn Field.digits_before(self, text: [u8], offset: Int) -> [u8] {
+  digits_in(text[..max(min(offset, text.size - @format.suffix.size), 0)])
 }
 
 fn Field.paste_symbols(edit self, symbols: Str) fails Refusal {

@@ -93,6 +93,16 @@ pub fn Entry.delete(edit self, motion: Motion) {
   (@symbols, @anchor, @caret) = (rest, start, start)
 }
 
+// Where a motion takes the caret if the selection doesn't stop it.
+pub spec fn Entry.reach(self, motion: Motion) -> Int {
+  match motion {
+    :left => if @caret > 0 { @caret - 1 } else { 0 }
+    :right => if @caret < @symbols.size { @caret + 1 } else { @caret }
+    :start => 0
+    :end => @symbols.size
+  }
+}
+
 pub spec fn Entry.has_number(self) -> Bool { digits_in(@symbols).size > 0 }
 
 // The number that the symbols spell, counted in the entry's smallest unit.

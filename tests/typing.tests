@@ -1,4 +1,4 @@
-import numberfield { Field, Format, Options }
+import numberfield { Field, Format, Motion, Options }
 import ./helpers { amount, dollars, french, german, indian, shown, swiss, typed }
 
 test "separators and affixes appear around the caret" {
@@ -49,6 +49,23 @@ test "typing replaces a selection" {
   expect (field.view().anchor, field.view().caret) == (1, 6)
   field.type_key('7')
   expect shown(field) == "$7|"
+}
+
+test "a drag selects what's between its ends, in either direction" {
+  (anchor, caret) = each((2, 6), (6, 2))
+  var field = typed("1234567", Options { format: dollars })
+  field.select(anchor, caret)
+  expect (field.view().anchor, field.view().caret) == (anchor, caret)
+  field.type_key('9')
+  expect shown(field) == "$19|,567"
+}
+
+test "with Shift, the caret moves and the anchor stays" {
+  (motion, caret) = each((Motion.left, 1), (Motion.right, 4), (Motion.start, 0), (Motion.end, 5))
+  var field = typed("1234")
+  field.select(3, 3)
+  field.move(motion, is_selecting: true)
+  expect (field.view().anchor, field.view().caret) == (3, caret)
 }
 
 test "typing the point steps over one that's there" {
