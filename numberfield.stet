@@ -10,7 +10,7 @@ import ./src/amount
 import ./src/entry { Entry }
 import ./src/format { is_minus }
 import ./src/layout { lay_out, offset_keeps_digits }
-import ./src/meaning { digits_in, is_start_of_number }
+import ./src/meaning { digits_in, is_start_of_number, is_written_as }
 import ./src/options { is_range_of, is_step_of, range_of, step_of }
 import ./src/pace { Pace }
 import ./src/paste { read_paste, without_spare_zeros }
@@ -106,14 +106,11 @@ pub fn Field.value(self) -> Amount? { @entry.value() }
 pub fn Field.type_key(edit self, key: Char) fails Refusal {
   spec before = old @entry
 
-  // Whatever the range is, a key that continues a number is taken.
+  // Whatever the range is, and wherever the caret is, a key that leaves the start of a number is
+  // taken.
   claim every next: u8 {
-    if @is_key_for(key, next)
-        and before.selection_start() == before.symbols.size
-        and is_start_of_number(before.symbols.bytes + [next], before.places) {
-      succeeds
-        and @entry.symbols.bytes == before.symbols.bytes + [next]
-        and @entry.selection_start() == @entry.symbols.size
+    if @is_key_for(key, next) and before.has_room_for([next]) {
+      succeeds and @entry.is_after_inserting(before, [next])
     }
   }
 
@@ -127,6 +124,14 @@ pub fn Field.type_key(edit self, key: Char) fails Refusal {
 // Pastes a number in place of the selection. It may have another country's separators, but if it
 // could mean two numbers, it's refused with both.
 pub fn Field.paste(edit self, text: Str) fails Refusal {
+  spec before = old @entry
+
+  // The range neither picks a reading nor blocks one.
+  claim if read_paste(text, @format, before.places) fails refusal { fails refusal }
+  claim if read_paste(text, @format, before.places) returns symbols {
+    if before.has_room_for(symbols) { succeeds and @entry.is_after_inserting(before, symbols) }
+  }
+
   claim if fails { identical(self, old self) }
 
   @paste_symbols(read_paste(text, @format, @entry.places))
@@ -134,6 +139,18 @@ pub fn Field.paste(edit self, text: Str) fails Refusal {
 
 // Pastes a number whose meaning is known, such as the reading that the user picked.
 pub fn Field.paste_amount(edit self, reading: Amount) fails Refusal {
+  spec before = old @entry
+
+  // In place of the whole entry, the reading becomes the value, sign and all.
+  claim if before.is_all_selected() and reading.places <= before.places { succeeds }
+  claim if before.is_all_selected() and succeeds {
+    @value() is some(shown) and shown.is_same_number(reading)
+  }
+
+  claim if reading.text() returns symbols {
+    if before.has_room_for(symbols) { succeeds and @entry.is_after_inserting(before, symbols) }
+  }
+
   claim if fails { identical(self, old self) }
 
   @paste_symbols(reading.text())
@@ -295,6 +312,16 @@ spec fn Field.digits_before(self, text: [u8], offset: Int) -> [u8] {
 }
 
 fn Field.paste_symbols(edit self, symbols: Str) fails Refusal {
+  spec before = old @entry
+
+  claim if before.has_room_for(symbols) { succeeds and @entry.is_after_inserting(before, symbols) }
+  claim if succeeds and before.is_all_selected() and is_start_of_number(symbols, symbols.size) {
+    @entry.has_number() == (digits_in(symbols).size > 0)
+      and is_written_as(@entry.units(), @entry.places, symbols)
+  }
+
+  claim if fails { identical(self, old self) }
+
   // allow(slow-guard): it's one more pass over text that has just been scanned.
   @entry.insert(without_spare_zeros(symbols, @entry.places))
   @release()

@@ -48,11 +48,17 @@ pub fn Entry.move(edit self, motion: Motion, is_selecting: Bool) {
 pub fn Entry.insert(edit self, inserted: Str) fails Refusal {
   require every symbol in inserted.bytes { symbol is '0'..='9' | '-' | '.' }
 
-  spec before = (old @symbols).bytes[..(old self).selection_start()] + inserted.bytes
-  spec wanted = before + (old @symbols).bytes[(old self).selection_end()..]
+  spec before = (old self).head() + inserted.bytes
+  spec wanted = before + (old self).tail()
 
   claim if is_start_of_number(wanted, @places) { succeeds and @symbols.bytes == wanted }
   claim if succeeds { @anchor == @caret and @symbols.bytes[..@caret] == before }
+
+  // All that an insertion can push out is zeros, from the end of a fraction.
+  claim if succeeds and @symbols.bytes != wanted {
+    @symbols.has('.') and wanted == @symbols.bytes + repeated_byte('0', wanted.size - @symbols.size)
+  }
+
   claim if fails { identical(self, old self) }
 
   caret = @selection_start() + inserted.size
@@ -91,6 +97,24 @@ pub fn Entry.delete(edit self, motion: Motion) {
   start = @selection_start()
   rest = @symbols[..start] + @symbols[@selection_end()..]
   (@symbols, @anchor, @caret) = (rest, start, start)
+}
+
+// What lies before the selection.
+pub spec fn Entry.head(self) -> [u8] { @symbols.bytes[..min(@anchor, @caret)] }
+
+// What lies after the selection.
+pub spec fn Entry.tail(self) -> [u8] { @symbols.bytes[max(@anchor, @caret)..] }
+
+pub spec fn Entry.is_all_selected(self) -> Bool { @head().size == 0 and @tail().size == 0 }
+
+pub spec fn Entry.has_room_for(self, inserted: [u8]) -> Bool {
+  is_start_of_number(@head() + inserted + @tail(), @places)
+}
+
+pub spec fn Entry.is_after_inserting(self, before: Entry, inserted: [u8]) -> Bool {
+  @symbols.bytes == before.head() + inserted + before.tail()
+    and @caret == before.head().size + inserted.size
+    and @anchor == @caret
 }
 
 // Where a motion takes the caret if the selection doesn't stop it.

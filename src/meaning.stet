@@ -59,3 +59,27 @@ pub proof fn leading_zeros_add_nothing(zeros: [u8], digits: [u8]) {
     leading_zeros_add_nothing(zeros[..zeros.size - 1], digits)
   }
 }
+
+// A number that's cut after `kept` places, or just before its point, is the same if only zeros go.
+pub proof fn spare_zeros_add_nothing(text: [u8], point: Int, kept: Int) {
+  spec end = point + 1 + kept
+
+  require 0 <= point, 0 <= kept, point + 1 + kept <= text.size, text[point] == '.'
+  require every byte in text[point + 1 + kept..] { byte == '0' }
+
+  claim units_in(text[..end]) * power(10, text.size - end) == units_in(text)
+  claim units_in(text[..point]) == units_in(text[..point + 1])
+
+  prove text == text[..end] + text[end..]
+  prove digits_in(text) == digits_in(text[..end]) + text[end..]
+  trailing_zeros_multiply(digits_in(text[..end]), text[end..])
+}
+
+proof fn trailing_zeros_multiply(digits: [u8], zeros: [u8]) {
+  require every byte in zeros { byte == '0' }
+  decreases zeros.size
+
+  claim value_of_digits(digits + zeros, 10) == value_of_digits(digits, 10) * power(10, zeros.size)
+
+  if zeros.size > 0 { trailing_zeros_multiply(digits, zeros[..zeros.size - 1]) }
+}

@@ -1,8 +1,10 @@
 // Works out which number some pasted text means. It may have been written in any country.
 
+import big { power }
 import unicode
 import ./amount { Amount }
 import ./format { Format, is_group_space, is_minus, is_sign, visible }
+import ./meaning { is_start_of_number, places_in, units_in }
 import ./refusal { Refusal }
 
 // A number as it was written: runs of ASCII digits, which may be empty, with a mark between each
@@ -25,9 +27,18 @@ pub fn read_paste(text: Str, format: Format, places: Size) -> Text fails Refusal
 
 // Drops zeros that the field has no places for, so that "1.5000" fits where "1.50" does.
 pub fn without_spare_zeros(symbols: Str, places: Size) -> Text {
+  claim if is_start_of_number(symbols, places) { result == symbols }
+
+  // The number is never rounded.
+  claim if is_start_of_number(symbols, symbols.size) {
+    places_in(result) <= places_in(symbols)
+      and units_in(result) * power(10, places_in(symbols) - places_in(result)) == units_in(symbols)
+  }
+
   (whole, rest) = symbols.cut('.')
   fraction = rest else return symbols
   if fraction.trim_end_chars("0").size > places { return symbols }
+  proof meaning.spare_zeros_add_nothing(symbols, whole.size, min(places, fraction.size))
   if places == 0 and whole.bytes.any(symbol => symbol.is_digit()) { return whole }
   "{whole}.{fraction.first_bytes(places)}"
 }

@@ -55,6 +55,25 @@ test "the range neither settles a doubt nor blocks a paste" {
   expect shown(field) == "1,234|"
 }
 
+test "either reading of a paste can be picked, and keeps its sign" {
+  (sign, picks_whole) = (each("", "-"), each(true, false))
+  var field = typed("99", Options { places: 3 })
+  field.select_all()
+  field.paste("{sign}1,234") catch refusal {
+    :ambiguous(whole, fraction) = refusal else fail refusal
+    field.paste_amount(if picks_whole { whole } else { fraction })
+  }
+
+  expect shown(field) == if picks_whole { "{sign}1,234|" } else { "{sign}1.234|" }
+}
+
+test "a picked reading loses spare zeros, but is never rounded" {
+  var field = Field.new()
+  expect field.paste_amount(amount("-1.234")) fails :too_many_places
+  field.paste_amount(amount("-1.500"))
+  expect shown(field) == "-1.50|"
+}
+
 test "text that might mean something else is refused" {
   text = each(
     "",
