@@ -257,14 +257,8 @@ pub fn Field.commit(edit self) -> Commit {
 // Moves the number by exactly `count` steps, and then brings it into range. An entry with no digit
 // counts as 0.
 pub fn Field.step(edit self, direction: Direction, count: Size = 1) {
-  spec start = if (old @entry).has_number() { (old @entry).units() } else { 0 }
-  spec distance = count * (old @step_units).value()
-
   claim @entry.has_number()
-  claim (old @range).is_nearest(
-    @entry.units(),
-    if direction is :up { start + distance } else { start - distance },
-  )
+  claim (old @range).is_nearest(@entry.units(), (old self).units_stepped(direction, count))
 
   @show(@range.nearest(@units_after(direction, Integer.from_int(count))))
 }
@@ -273,6 +267,13 @@ pub fn Field.step(edit self, direction: Direction, count: Size = 1) {
 // repeat is stopped by a limit. Pressing the held button again does nothing, so a keyboard's own
 // repeats can be passed straight in.
 pub fn Field.press(edit self, direction: Direction, now: MonotonicTime) {
+  claim if (old @hold)?.direction == direction { identical(self, old self) }
+  claim if old @hold is none {
+    @entry.has_number()
+      and @range.is_nearest(@entry.units(), (old self).units_stepped(direction, 1))
+      and @hold == Hold { direction, pressed_at: now, counted: 0s }
+  }
+
   if @hold?.direction == direction { return }
   @step(direction)
   @hold = Hold { direction, pressed_at: now }
@@ -281,6 +282,19 @@ pub fn Field.press(edit self, direction: Direction, now: MonotonicTime) {
 // Takes the steps of a hold that have come due. Call it on every frame, or at `next_tick()`.
 pub fn Field.tick(edit self, now: MonotonicTime) {
   claim @entry == old @entry or (@entry.has_number() and (old @range).has(@entry.units()))
+
+  // It takes all the steps that have come due since the last one, however late it is.
+  claim if (old self).steps_owed(now) <= 0 { identical(self, old self) }
+  claim if old @hold is some(held) and (old self).steps_owed(now) > 0 {
+    wanted = (old self).units_stepped(held.direction, (old self).steps_owed(now))
+    @entry.has_number()
+      and @range.is_nearest(@entry.units(), wanted)
+      and if @range.has(wanted) {
+        @hold == Hold { ..held, counted: now - held.pressed_at }
+      } else {
+        @hold is none
+      }
+  }
 
   hold = @hold else return
   held_for = now - hold.pressed_at
@@ -304,6 +318,19 @@ pub fn Field.release(edit self) { @hold = none }
 
 spec fn Field.is_key_for(self, key: Char, symbol: u8) -> Bool {
   if symbol == '.' { key == @format.decimal_separator } else { Int(key) == symbol }
+}
+
+// Where that many steps would take the number if there were no range.
+spec fn Field.units_stepped(self, direction: Direction, count: Int) -> Int {
+  start = if @entry.has_number() { @entry.units() } else { 0 }
+  distance = count * @step_units.value()
+  if direction is :up { start + distance } else { start - distance }
+}
+
+// How many steps of a hold are due by `now`, and haven't been taken.
+spec fn Field.steps_owed(self, now: MonotonicTime) -> Int {
+  hold = @hold else return 0
+  @pace.steps_due(now - hold.pressed_at) - @pace.steps_due(hold.counted)
 }
 
 // The digits before any offset into the view's text. Those of a suffix such as "m2" don't count.

@@ -21,6 +21,17 @@ test "a held button steps at once, waits, and then speeds up" {
   expect seen == ["1", "2", "8", "23", "52", "252", "742", "2,742"]
 }
 
+test "a held down button goes as far as a held up button" {
+  var field = Field.new(whole), seen = List<Text>()
+  field.press(:down, at(0s))
+  for time in [399ms, 400ms, 1s, 2s, 3s, 4s, 6s, 7s] {
+    field.tick(at(time))
+    seen.push(field.view().text)
+  }
+
+  expect seen == ["-1", "-2", "-8", "-23", "-52", "-252", "-742", "-2,742"]
+}
+
 test "ticks that are rare, frequent or out of order end in the same place" (
   times: List<u16>,
   max: u16?,
