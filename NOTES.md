@@ -3,6 +3,7 @@
 ## Open questions
 - **When is a second reading of a paste plausible?** SPEC.md doesn't say. Here, a lone `.` or `,` that could mark either a group or the fraction gives two readings. There's one exception: if the text is grouped just as this field groups it, and the other reading has more places than the field allows, the field's own reading is taken. So a dollar field with two places takes `1,234`, and refuses `1.234`. With three places it refuses both.
 - **Does committing a number outside the range clamp it, or refuse it?** Here it's clamped, and the result says so and holds what was typed.
+- **Should `release` require the time?** Rule 6 needs it: a hold that ends by a plain `release()`, an edit or a commit stops where its last tick left it, unless the caller ticks first. Here the time is optional, so that programs which call `release()` still build.
 
 ## Rules that must always hold
 1. When separators move, the same digits stay before my caret.
@@ -31,4 +32,4 @@ Committing and stepping
 - Committing an entry with no digit clears it. Stepping one starts from 0.
 - A step doesn't snap to a multiple of the step. From far outside the range it lands on the nearest limit, whichever button was pressed.
 - After a commit or a step, the caret keeps its distance from the decimal separator.
-- A late tick catches up on all the repeats that were due, and releasing takes none. An edit, a commit or a limit ends a hold.
+- A late tick catches up on all the repeats that were due, and so do `release(now)` and a press of the other button. An edit, a commit, a limit or a plain `release()` ends a hold with no more steps.

@@ -40,12 +40,14 @@ fn main() {
 | A click or a drag | `select(anchor, caret)`, `select_all()` |
 | A paste | `paste(text)`. If it fails with `:ambiguous(a, b)`, show both, and give the user's choice to `paste_amount` |
 | One step, or a page of them | `step(:up)`, `step(:down, 10)` |
-| A stepper button is held | `press(:up, now)`, then `tick(now)` on each frame or at `next_tick()`, then `release()` |
+| A stepper button is held | `press(:up, now)`, then `tick(now)` on each frame or at `next_tick()`, then `release(now)` |
 | Enter, or focus leaves | `commit()` |
 | Loading a value | `set_value(amount)`, `clear()` |
 | After any of those | `view()`, which has `text`, `caret`, `anchor` and `value` |
 
 The caret and the anchor are byte offsets into the text, so `view.text[..view.caret]` is what lies before the caret. `value` is none for an entry with no digit, such as a lone minus, and may be out of range until it's committed.
+
+For a held button to go as far on a slow machine as on a fast one, give `press` and `release` the times of the events themselves, and don't tick with a time later than an event that you haven't passed in yet. `release(now)` takes the steps that came due after the last tick. A plain `release()` drops them, which suits a canceled gesture. So do an edit and a commit, so if one comes during a hold, call `tick(now)` before it.
 
 A value is an `Amount`, an exact decimal of any size. `amount.to<Usd>()` and `Amount.of(price)` convert to and from your own Decimal types, and `"{amount}"` and `Amount.read(text)` to and from plain text.
 

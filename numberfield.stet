@@ -118,7 +118,7 @@ pub fn Field.type_key(edit self, key: Char) fails Refusal {
 
   symbol = @format.symbol_for(key) else fail :unexpected_key(key)
   @entry.type_symbol(symbol)
-  @release()
+  @hold = none
 }
 
 // Pastes a number in place of the selection. It may have another country's separators, but if it
@@ -168,7 +168,7 @@ pub fn Field.delete(edit self, motion: Motion) {
   claim @entry.anchor == start and @entry.caret == start
 
   @entry.delete(motion)
-  @release()
+  @hold = none
 }
 
 // Moves the caret, which skips group separators and affixes. Pass `is_selecting` if Shift is down.
@@ -213,7 +213,7 @@ pub fn Field.clear(edit self) {
   claim @entry.symbols.is_empty()
 
   @entry = Entry.new(@entry.places)
-  @release()
+  @hold = none
 }
 
 // Shows a number, such as a saved one. Like typing, this doesn't apply the range.
@@ -224,7 +224,7 @@ pub fn Field.set_value(edit self, value: Amount) fails Refusal {
   scaled = value.with_places(@entry.places) else fail :too_many_places
   @show(scaled.units)
   @move(:end)
-  @release()
+  @hold = none
 }
 
 // Finishes the entry, as on Enter or when focus leaves. The number is tidied and brought into
@@ -250,7 +250,7 @@ pub fn Field.commit(edit self) -> Commit {
 
   value = Amount { ..typed, units: @range.nearest(typed.units) }
   @show(value.units)
-  @release()
+  @hold = none
   if value.units.compare(typed.units) == 0 { :accepted(value) } else { :clamped(value, typed) }
 }
 
@@ -275,6 +275,7 @@ pub fn Field.press(edit self, direction: Direction, now: MonotonicTime) {
   }
 
   if @hold?.direction == direction { return }
+  @release(now)
   @step(direction)
   @hold = Hold { direction, pressed_at: now }
 }
@@ -313,8 +314,15 @@ pub fn Field.next_tick(self) -> MonotonicTime? {
   hold.pressed_at + try @pace.next_repeat(hold.counted)
 }
 
-// Ends a hold. It takes no more steps, so the number stays as the user saw it when they let go.
-pub fn Field.release(edit self) { @hold = none }
+// Ends a hold. Pass the time when the button was let go, so that the steps that were due by then
+// are taken however seldom it was ticked. With no time, the number stays as the last tick left it.
+pub fn Field.release(edit self, now: MonotonicTime? = none) {
+  claim @hold is none
+  claim if now is none { identical(@entry, old @entry) }
+
+  if now is some(time) { @tick(time) }
+  @hold = none
+}
 
 spec fn Field.is_key_for(self, key: Char, symbol: u8) -> Bool {
   if symbol == '.' { key == @format.decimal_separator } else { Int(key) == symbol }
@@ -351,7 +359,7 @@ fn Field.paste_symbols(edit self, symbols: Str) fails Refusal {
 
   // allow(slow-guard): it's one more pass over text that has just been scanned.
   @entry.insert(without_spare_zeros(symbols, @entry.places))
-  @release()
+  @hold = none
 }
 
 fn Field.units_after(self, direction: Direction, count: Integer) -> Integer {

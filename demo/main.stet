@@ -80,5 +80,6 @@ fn hold_the_up_button(edit field: Field) {
     draw("held for {held_for}", field)
   }
 
-  field.release()
+  field.release(start + 8.5s)
+  draw("released at 8.5s", field)
 }

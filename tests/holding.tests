@@ -1,4 +1,4 @@
-import numberfield { Field, Options, Speed }
+import numberfield { Direction, Field, Options, Speed }
 import ./helpers { amount, shown, typed }
 
 const whole = Options { places: 0 }
@@ -41,6 +41,35 @@ test "ticks that are rare, frequent or out of order end in the same place" (
   for ms in times { ticked.tick(at(ms * 1ms)) }
   once.tick(at((times.max() else 0) * 1ms))
   expect ticked.value() == once.value()
+}
+
+fn tick_regularly(edit field: Field, period: Duration, until: Duration) {
+  for count in 1..=until / period { field.tick(at(period * count)) }
+}
+
+test "a released button has gone as far on a slow machine as on a fast one" {
+  // It's at 52 after 3 s, and the eighteenth repeat of ten after that is due at the release itself.
+  (direction, expected) = each((Direction.up, "232"), (Direction.down, "-232"))
+  var field = Field.new(whole)
+  field.press(direction, at(0s))
+  tick_regularly(edit field, each(16ms, 1s, 1m), 3.9s)
+  field.release(at(3.9s))
+  field.tick(at(10s))
+  expect field.view().text == expected and field.next_tick() is none
+}
+
+test "so has a button whose hold is ended by the other one" {
+  var field = holding_up()
+  tick_regularly(edit field, each(16ms, 1s, 1m), 3.9s)
+  field.press(:down, at(3.9s))
+  expect field.view().text == "231"
+}
+
+test "a release with no time leaves the number as the last tick did" {
+  var field = holding_up()
+  tick_regularly(edit field, 1s, 3.9s)
+  field.release()
+  expect field.view().text == "52"
 }
 
 test "a timer can follow next_tick" {
