@@ -29,11 +29,11 @@ pub type Speed = pace.Speed
 pub type Field {
   format: Format,
   pads_fraction: Bool,
-  range: Range,
-  step_units: Integer,
-  pace: Pace,
-  entry: Entry,
-  hold: Hold? = none,
+  internal readonly range: Range,
+  internal readonly step_units: Integer,
+  internal readonly pace: Pace,
+  internal readonly entry: Entry,
+  internal readonly hold: Hold? = none,
 }
   claim @format.adds_no_digits() and not is_minus(@format.decimal_separator)
   claim @step_units.value() > 0
@@ -45,7 +45,7 @@ pub type Field {
   }
 
 // A stepper button that's down. Its repeats have been taken up to `counted` after it was pressed.
-type Hold { direction: Direction, pressed_at: MonotonicTime, counted: Duration = 0s }
+internal data Hold { direction: Direction, pressed_at: MonotonicTime, counted: Duration = 0s }
 
 // What to draw. The caret and the anchor are byte offsets into the text, and what's between them is
 // selected. There's a value as soon as there's a digit.
@@ -329,7 +329,7 @@ spec fn Field.is_key_for(self, key: Char, symbol: u8) -> Bool {
 }
 
 // Where that many steps would take the number if there were no range.
-spec fn Field.units_stepped(self, direction: Direction, count: Int) -> Int {
+internal spec fn Field.units_stepped(self, direction: Direction, count: Int) -> Int {
   start = if @entry.has_number() { @entry.units() } else { 0 }
   distance = count * @step_units.value()
   if direction is :up { start + distance } else { start - distance }

@@ -1,0 +1,70 @@
+// Rules about several calls. This file is only here for its proofs, and users can't import it.
+
+import ./numberfield { Direction, Field }
+import ./src/pace { steps_only_grow }
+
+// A held button goes as far on a slow machine as on a fast one. Where it ends depends on how long
+// it was held, and not on the ticks, which may be rare, repeated or out of order.
+pub fn hold_button(
+  edit field: Field,
+  direction: Direction,
+  pressed_at: MonotonicTime,
+  ticks: [MonotonicTime],
+  released_at: MonotonicTime,
+) {
+  require field.hold is none, every now in ticks { now <= released_at }
+
+  spec before = old field
+  spec held_for = released_at - pressed_at
+
+  claim field.entry.has_number() and field.hold is none
+  claim field.entry.units() == units_after_holding(before, direction, held_for)
+
+  field.press(direction, pressed_at)
+  proof steps_only_grow(before.pace, 0s, held_for)
+  for now in ticks {
+    invariant identical(field.range, before.range) and identical(field.pace, before.pace)
+    invariant identical(field.step_units, before.step_units)
+    invariant is_on_course(field, before, direction, pressed_at, held_for)
+
+    proof steps_only_grow(before.pace, now - pressed_at, held_for)
+    field.tick(now)
+  }
+
+  field.release(released_at)
+}
+
+spec fn units_after_holding(before: Field, direction: Direction, held_for: Duration) -> Int {
+  clamped(before, units_unlimited(before, direction, held_for))
+}
+
+// The press takes one step, which ends in range, and the repeats go on from there.
+spec fn units_unlimited(before: Field, direction: Direction, held_for: Duration) -> Int {
+  pressed = clamped(before, before.units_stepped(direction, 1))
+  distance = before.pace.steps_due(held_for) * before.step_units.value()
+  if direction is :up { pressed + distance } else { pressed - distance }
+}
+
+spec fn clamped(field: Field, units: Int) -> Int {
+  if field.range.min is some(low) and units < low.value() { return low.value() }
+  if field.range.max is some(high) and units > high.value() { return high.value() }
+  units
+}
+
+// The hold has taken just the steps that it has counted, or else a limit has already ended it.
+spec fn is_on_course(
+  field: Field,
+  before: Field,
+  direction: Direction,
+  pressed_at: MonotonicTime,
+  held_for: Duration,
+) -> Bool {
+  if not field.entry.has_number() { return false }
+  units = field.entry.units()
+  hold = field.hold else return units == units_after_holding(before, direction, held_for)
+  hold.direction == direction
+    and hold.pressed_at == pressed_at
+    and before.pace.steps_due(hold.counted) <= before.pace.steps_due(held_for)
+    and units == units_unlimited(before, direction, hold.counted)
+    and before.range.has(units)
+}
