@@ -25,7 +25,8 @@ Typing
 
 Pasting
 - A paste may group in the field's own way, or in threes or Indian style with `.`, `,`, a space, an apostrophe or the Arabic separator. The range never decides between readings.
-- It may have a leading sign and the field's own affixes. Other currencies, exponents, parentheses, and tabs or line breaks between digits are refused.
+- A paste that starts with the field's group separator, such as `,500`, is refused, since it may be the end of a longer number. `0,500` is only ever a fraction.
+- A paste may have a leading sign and the field's own affixes. Other currencies, exponents, parentheses, and tabs or line breaks between digits are refused.
 - Zeros beyond the field's places are dropped, and any other digit there is refused.
 
 Committing and stepping

@@ -9,6 +9,14 @@ pub const chinese = Format { group_sizes: [4], suffix: "元" }
 pub const ungrouped = Format { group_sizes: [] }
 pub const formats: List<Format> = [dollars, german, french, indian, swiss, chinese, ungrouped]
 
+// No country writes these, but a caller could ask for them.
+pub const odd_formats: List<Format> = [
+  Format { group_sizes: [2], suffix: " m2" },
+  Format { group_separator: '_', group_sizes: [1, 4, 2], minus_follows_prefix: true },
+  Format { decimal_separator: '\'', group_separator: '.' },
+  Format { decimal_separator: '٫', group_separator: '٬', prefix: "€ " },
+]
+
 pub type FormatIndex = Int where 0 <= it <= 6
 
 pub fn amount(text: Str) -> Amount { Amount.read(text) else panic("that's plain text") }
@@ -23,4 +31,16 @@ pub fn typed(keys: Str, options: Options = Options {}) -> Field {
 pub fn shown(field: Field) -> Text {
   view = field.view()
   "{view.text[..view.caret]}|{view.text[view.caret..]}"
+}
+
+// Writes whole digits in groups, counted from the right. Leading zeros join the first group.
+pub fn grouped(whole: Str, separator: Char, sizes: [Int]) -> Text {
+  var head = whole, tail = "", left = sizes
+  while left.first() is some(size) and head.trim_start_chars("0").size > size {
+    tail = "{separator}{head.last_bytes(size)}{tail}"
+    head = head[..head.size - size]
+    if left.size > 1 { left = left[1..] }
+  }
+
+  head + tail
 }

@@ -1,0 +1,159 @@
+// Compares pastes with a plain model that shares no code with the package. The package parses a
+// paste. The model writes its digits in every notation, and sees which of them give the same text.
+
+import numberfield { Amount, Field, Format, Options, Refusal }
+import ./helpers { amount, formats, grouped, odd_formats }
+
+const common_points: List<Char> = ['.', ',', '٫']
+const common_group_separators: List<Char> = ['.', ',', ' ', '\'', '’', '٬']
+
+fn digits(text: Str) -> Text { Text.from_chars(text.char_list().filter(c => c.is_digit())) }
+
+fn with_plain_spaces(text: Str) -> Text {
+  Text.from_chars(text.char_list().map(c => if c.is_space() { ' ' } else { c }))
+}
+
+fn own_spelling(whole: Str, format: Format) -> Text {
+  with_plain_spaces(grouped(whole, format.group_separator, format.group_sizes))
+}
+
+// Says whether this field, or some country, writes a whole number that way.
+fn is_spelling(text: Str, format: Format) -> Bool {
+  whole = digits(text)
+  if text == whole or text == own_spelling(whole, format) { return true }
+  (common_group_separators + [format.group_separator]).any(
+    separator => text == grouped(whole, separator, [3]) or text == grouped(whole, separator, [3, 2])
+  )
+}
+
+// Returns every plain number that unsigned text could be, with a whole one first.
+fn readings(text: Str, format: Format) -> List<Text> {
+  var found = List<Text>()
+  if digits(text).is_empty() { return found }
+  if is_spelling(text, format) { found.push(digits(text)) }
+  for point in common_points + [format.decimal_separator] {
+    [whole, fraction] = text.split_text("{point}").list() else continue
+    if whole.is_empty() and point == format.group_separator { continue }
+    if is_spelling(whole, format) and fraction == digits(fraction) {
+      found.push_unique("{digits(whole)}.{fraction}")
+    }
+  }
+
+  found
+}
+
+// Returns the plain text that a paste puts in. `sign` is "" or "-".
+pub fn model_paste(sign: Str, unsigned: Str, format: Format, places: Size) -> Text fails Refusal {
+  text = with_plain_spaces(unsigned).trim()
+  found = readings(text, format)
+  var taken = found.first() else fail :not_a_number
+  if found.size > 1 {
+    is_settled = text == own_spelling(taken, format) and amount(found[1]).places > places
+    if not is_settled {
+      fail :ambiguous(amount(sign + taken), amount(sign + found[1]))
+    }
+  }
+
+  var shortest = copy taken
+  while amount("0" + shortest).places > places and shortest.ends_with("0") { _ = shortest.pop() }
+  if amount("0" + shortest).places <= places { taken = shortest }
+  if places == 0 and taken != "." { taken = taken.trim_suffix(".") }
+  sign + taken
+}
+
+type Outcome = taken(Amount?) | refused(Refusal)
+
+fn actual(text: Str, format: Format, places: Size) -> Outcome {
+  var field = Field.new(Options { format, places, min: "1", max: "2" })
+  field.paste(text) catch refusal { return :refused(refusal) }
+  :taken(field.value())
+}
+
+fn expected(sign: Str, unsigned: Str, format: Format, places: Size) -> Outcome {
+  plain = model_paste(sign, unsigned, format, places) catch refusal { return :refused(refusal) }
+  (whole, fraction) = plain.cut('.')
+  if fraction is some(part) and (places == 0 or part.size > places) {
+    return :refused(:too_many_places)
+  }
+
+  :taken(amount("{whole}.{(fraction else "").pad_end(places, '0')}"))
+}
+
+fn expect_as_modeled(text: Str, format: Format, places: Size) {
+  // The text is on both sides so that a failure shows it.
+  expect (text, actual(text, format, places)) == (text, expected("", text, format, places))
+}
+
+test "every short paste with one mark is read as the model reads it" {
+  (format, places) = (each(formats + odd_formats), each(0..=4))
+  for first in ["", "0", "7", "07", "70", "000", "123", "0123", "1234", "12345"] {
+    for mark in ".,' ’٫٬_\u{202f}".chars {
+      for last in ["", "0", "5", "50", "000", "500", "567", "5000", "5678"] {
+        expect_as_modeled("{first}{mark}{last}", format, places)
+      }
+    }
+  }
+}
+
+test "every short paste with two marks is read as the model reads it" {
+  format = each(formats + odd_formats)
+  for first in ["", "0", "1", "123", "1234"] {
+    for middle in ["", "45", "456", "4567"] {
+      for last in ["", "78", "789", "7890"] {
+        for a in ".,' _".chars {
+          for b in ".,' _".chars { expect_as_modeled("{first}{a}{middle}{b}{last}", format, 3) }
+        }
+      }
+    }
+  }
+}
+
+type Choice = Int where 0 <= it <= 11
+
+fn pick<T: Copy>(items: [T], choice: Choice) -> T { items[choice % items.size] }
+
+// A number in some notation, which may have one character replaced or dropped. Few texts that are
+// simply random have any reading at all.
+pub data Numeral {
+  whole: u32,
+  fraction: u16?,
+  separator: Choice,
+  sizes: Choice,
+  point: Choice,
+  slip: (Choice, Choice)?,
+}
+
+pub fn Numeral.unsigned(self) -> Text {
+  sizes: List<List<Int>> = [[3], [3, 2], [3], [4], [2], []]
+  separator = pick(common_group_separators + ['\u{a0}', '\u{2009}', '_'], @separator)
+  var text = grouped("{@whole}", separator, pick(sizes, @sizes))
+  if @fraction is some(part) { text.add("{pick(common_points + ['\''], @point)}{part}") }
+  (at, replacement) = @slip else return text
+  var chars = text.char_list().map(c => "{c}")
+  chars[at % chars.size] = pick(["", "0", ".", ",", " ", "x"], replacement)
+  chars.join("")
+}
+
+fn in_script(text: Str, zero: Char) -> Text {
+  var written = copy text
+  for digit in 0..10 {
+    c = Char.of(u32(Int(zero) + digit)) else panic("a script's digits are in a row")
+    written = written.replace("{digit}", "{c}")
+  }
+
+  written
+}
+
+test "a longer paste, with a sign, affixes and any script, is read as the model reads it" (
+  numeral: Numeral,
+  choices: (Choice, Choice, Choice, Choice),
+  has_affixes: Bool,
+) {
+  format = pick(formats + odd_formats, choices.0)
+  places = Size(choices.1 % 6)
+  (sign, written_sign) = pick([("", ""), ("-", "-"), ("", "+"), ("-", "−")], choices.2)
+  body = in_script(numeral.unsigned(), pick(['0', '٠', '０', '०'], choices.3))
+  text = written_sign + if has_affixes { format.prefix + body + format.suffix } else { body }
+  expect (text, actual(text, format, places))
+    == (text, expected(sign, numeral.unsigned(), format, places))
+}
