@@ -15,14 +15,38 @@ type Numeral { sign: Text, runs: List<Text>, marks: List<Char> } where runs.size
 // be going into the middle of an entry.
 pub fn read_paste(text: Str, format: Format, places: Size) -> Text fails Refusal {
   numeral = scan(text, format) else fail :not_a_number
-  match (numeral.as_whole(format), numeral.as_fraction(format)) {
+  numeral.only_reading(format, places)
+}
+
+fn Numeral.only_reading(self, format: Format, places: Size) -> Text fails Refusal {
+  // Nobody's "1.234" or "1,234" is silently taken for a thousand times more or less. The one
+  // exception is this field's own group separator, if the field has no room for three places.
+  claim if @could_be_thousands() and (places >= 3 or @marks[0] != format.group_separator) {
+    fails :ambiguous(_, _)
+  }
+
+  // Nor is it ever taken for a fraction, in any field.
+  claim if @could_be_thousands() and succeeds {
+    result.bytes == @sign.bytes + @runs[0].bytes + @runs[1].bytes
+  }
+
+  match (@as_whole(format), @as_fraction(format)) {
     (none, none) => fail :not_a_number
     (some(only), none) | (none, some(only)) => only
     (some(whole), some(fraction)) => {
-      if numeral.is_plainly_whole(format, places) { return whole }
+      if @is_plainly_whole(format, places) { return whole }
       fail :ambiguous(amount_of(whole), amount_of(fraction))
     }
   }
+}
+
+// One to three digits that don't start with 0, a point or a comma, and then three digits.
+spec fn Numeral.could_be_thousands(self) -> Bool {
+  @marks.size == 1
+    and @marks[0] is '.' | ','
+    and 1 <= @runs[0].size <= 3
+    and @runs[0][0] != '0'
+    and @runs[1].size == 3
 }
 
 // Drops zeros that the field has no places for, so that "1.5000" fits where "1.50" does.
