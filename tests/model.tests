@@ -1,140 +1,373 @@
 // Runs whole sessions against a plain text box that shares no code with the package.
 
 import big { Integer }
-import numberfield { Direction, Field, Format, Options }
-import ./helpers { FormatIndex, formats }
+import numberfield {
+  Amount, Commit, Direction, Field, Format, Motion, Options, Refusal, Speed, View,
+}
+import ./helpers { FormatIndex, formats, grouped, odd_formats }
+import ./readings { Numeral, model_paste }
 
 type Digit = Int where 0 <= it <= 9
-type Offset = Int where 0 <= it <= 20
+type Offset = Int where -1 <= it <= 20
+type Places = Int where 0 <= it <= 4
+type Step = Int where 1 <= it <= 2_000
+type Wait = Int where 0 <= it <= 4_000
 
 type Event =
   | digit(Digit)
+  | digits(u16)
   | minus
   | point
-  | paste(u32)
-  | backspace
-  | left
+  | paste_digits(u32)
+  | paste(Bool, Numeral)
+  | paste_amount(i16, Places)
+  | set_value(i32, Places)
+  | clear
+  | delete(Motion)
+  | move(Motion, Bool)
   | click(Offset)
-  | step(Direction)
+  | drag(Offset, Offset)
+  | select_all
+  | step(Direction, Digit)
+  | press(Direction)
+  | tick(Wait)
+  | release(Wait)
+  | cancel
   | commit
 
-// The plain text on each side of the caret. It has two places, a step of 0.75, and a range
-// from -500 to a million.
-type Model { format: Format, before: Text = "", after: Text = "" }
+// The limits and the step are counted in the field's smallest unit.
+type Setup {
+  format: Format,
+  places: Places,
+  pads_fraction: Bool,
+  min: Int?,
+  max: Int?,
+  step: Step,
+  speeds: List<Speed>,
+}
 
-fn Model.insert(edit self, keys: Str) -> Bool {
-  if keys == "." and @after.starts_with(".") { @after = @after[1..] }
-  var after = @after
-  while @before.has('.') and places_in(@before + keys + after) > 2 and after.ends_with("0") {
-    _ = after.pop()
+// A timer that fires once for each repeat.
+type Timer { direction: Direction, pressed_at: Duration, due: Duration? }
+
+// The anchor and the caret are places in the plain text.
+type Model {
+  setup: Setup,
+  plain: Text = "",
+  anchor: Int = 0,
+  caret: Int = 0,
+  now: Duration = 0s,
+  timer: Timer? = none,
+}
+
+fn Setup.options(self) -> Options {
+  Options {
+    format: @format,
+    places: @places,
+    pads_fraction: @pads_fraction,
+    min: @min.map(units => plain_text(Integer.from_int(units), @places)),
+    max: @max.map(units => plain_text(Integer.from_int(units), @places)),
+    step: plain_text(Integer.from_int(@step), @places),
+    speeds: @speeds,
   }
-
-  text = @before + keys + after
-  if text[1..].has('-') or text.count(".") > 1 or places_in(text) > 2 { return false }
-  (@before, @after) = (@before + keys, after)
-  true
 }
 
-fn Model.cents(self) -> Integer? {
-  text = @before + @after
-  if digits(text).is_empty() { return none }
-  Integer.parse_decimal(text.replace(".", "") + "0".repeat(2 - places_in(text)))
+fn Setup.clamp(self, units: Integer) -> Integer {
+  if @min is some(low) and units.sub_int(low).sign() < 0 { return Integer.from_int(low) }
+  if @max is some(high) and units.sub_int(high).sign() > 0 { return Integer.from_int(high) }
+  units
 }
 
-fn Model.settle(edit self, wanted: Integer) {
-  cents = (wanted.to_int() else (wanted.sign() * Int.max_value())).clamp(-500_00, 1_000_000_00)
-  text = "{if cents < 0 { "-" } else { "" }}{cents.abs() / 100}.{(cents.abs() % 100).zero_pad(2)}"
-  to_end = if @before.has('.') { 2 - places_in(@before) } else { @after.cut('.').0.size + 3 }
-  @split(text, max(text.size - to_end, 0))
+fn plain_text(units: Integer, places: Int) -> Text {
+  var text = units.abs().decimal().pad_start(places + 1, '0')
+  if places > 0 { text.insert(text.size - places, ".") }
+  if units.sign() < 0 { "-" + text } else { text }
 }
 
-fn Model.split(edit self, text: Str, caret: Int) {
-  (@before, @after) = (text[..caret], text[caret..])
-}
-
-fn Model.text(self) -> Text {
-  text = @before + @after
-  if text.is_empty() { return "" }
-  (whole, fraction) = text.trim_prefix("-").cut('.')
-  var head = whole, tail = fraction.map(part => "{@format.decimal_separator}{part}") else ""
-  var sizes = @format.group_sizes[..]
-  while sizes.first() is some(size) and head.trim_start_chars("0").size > size {
-    tail = "{@format.group_separator}{head.last_bytes(size)}{tail}"
-    head = head[..head.size - size]
-    if sizes.size > 1 { sizes = sizes[1..] }
-  }
-
-  sign = if text.starts_with("-") { "-" } else { "" }
-  lead = if @format.minus_follows_prefix { @format.prefix + sign } else { sign + @format.prefix }
-  lead + head + tail + @format.suffix
+fn sign_of(is_negative: Bool) -> Text {
+  if is_negative { "-" } else { "" }
 }
 
 fn places_in(text: Str) -> Int { text.cut('.').1?.size else 0 }
 
 fn digits(text: [u8]) -> List<u8> { text.filter(byte => byte.is_digit()) }
 
-fn insert_in_both(edit field: Field, edit model: Model, keys: Str, is_paste: Bool = false) {
-  view = field.view()
-  is_taken = model.insert(keys)
-  {
-    if is_paste { field.paste(keys) } else { field.type_key(Char(keys[0])) }
-  } catch _ {
-    expect not is_taken and field.view() == view
-    return
+fn Model.value(self) -> Amount? {
+  if digits(@plain).is_empty() { return none }
+  padding = "0".repeat(@setup.places - places_in(@plain))
+  Amount {
+    units: try Integer.parse_decimal(@plain.replace(".", "") + padding),
+    places: @setup.places,
   }
-
-  expect is_taken
 }
 
-fn apply(edit field: Field, edit model: Model, event: Event) {
+fn Model.place(edit self, caret: Int) { (@anchor, @caret) = (caret, caret) }
+
+fn Model.insert(edit self, keys: Str) fails Refusal {
+  (start, end) = (min(@anchor, @caret), max(@anchor, @caret))
+  before = @plain[..start] + keys
+  var after: Text = @plain[end..]
+  while @plain[..end].has('.')
+      and places_in(before + after) > @setup.places
+      and after.ends_with("0") {
+    _ = after.pop()
+  }
+
+  text = before + after
+  if text[1..].has('-') { fail :misplaced_minus }
+  if text.count(".") > 1 { fail :second_point }
+  if places_in(text) > @setup.places or (text.has('.') and @setup.places == 0) {
+    fail :too_many_places
+  }
+
+  (@plain, @timer) = (text, none)
+  @place(before.size)
+}
+
+fn Model.neighbor(self, motion: Motion) -> Int {
+  match motion {
+    :left => max(@caret - 1, 0)
+    :right => min(@caret + 1, @plain.size)
+    :start => 0
+    :end => @plain.size
+  }
+}
+
+fn Model.settle(edit self, units: Integer) {
+  past_point = @caret - @plain.cut('.').0.size
+  @plain = plain_text(units, @setup.places)
+  if not @setup.pads_fraction and @plain.has('.') {
+    @plain = @plain.trim_end_chars("0").trim_suffix(".")
+  }
+
+  @place((@plain.cut('.').0.size + past_point).clamp(0, @plain.size))
+}
+
+fn Model.moved(self, units: Integer, direction: Direction, count: Int) -> Integer {
+  units.add_int(@setup.step * if direction is :up { count } else { -count })
+}
+
+fn Model.step(edit self, direction: Direction, count: Int) {
+  @settle(@setup.clamp(@moved(@value()?.units else Integer.from_int(0), direction, count)))
+}
+
+// Lets time pass, and takes the repeats one by one. The number is only shown after the last.
+fn Model.wait(edit self, time: Duration) {
+  @now += time
+  var reached: Integer? = none
+  while @timer is some(timer) and timer.due is some(due) and timer.pressed_at + due <= @now {
+    speed = @setup.speeds.last_where(each_speed => each_speed.after <= due) else panic("one is due")
+    speedup = @setup.speeds.first_where(each_speed => each_speed.after > due)?.after
+    next = min(due + speed.interval, speedup else 1000h)
+    start = reached else @value()?.units else panic("a press leaves a number")
+    wanted = @moved(start, timer.direction, speed.steps)
+    reached = @setup.clamp(wanted)
+    @timer = if reached == wanted { Timer { ..timer, due: next } } else { none }
+  }
+
+  if reached is some(units) { @settle(units) }
+}
+
+fn Model.commit(edit self) -> Commit {
+  @timer = none
+  typed = @value() else {
+    @plain = ""
+    @place(0)
+    return :empty
+  }
+
+  value = Amount { ..typed, units: @setup.clamp(typed.units) }
+  @settle(value.units)
+  if value == typed { :accepted(value) } else { :clamped(value, typed) }
+}
+
+// Returns the text to show, and the offset at which each character of the plain text ends in it.
+fn Model.shown(self) -> (Text, List<Int>) {
+  format = @setup.format
+  if @plain.is_empty() { return ("", []) }
+  (whole, fraction) = @plain.trim_prefix("-").cut('.')
+  sign = if @plain.starts_with("-") { "-" } else { "" }
+  var text = if format.minus_follows_prefix { format.prefix + sign } else { sign + format.prefix }
+  var ends = List<Int>()
+  if sign == "-" {
+    ends.push(if format.minus_follows_prefix { text.size } else { 1 })
+  }
+
+  rest = fraction.map(part => "{format.decimal_separator}{part}") else ""
+  for c in (grouped(whole, format.group_separator, format.group_sizes) + rest).chars {
+    text.push_char(c)
+    if c != format.group_separator { ends.push(text.size) }
+  }
+
+  (text + format.suffix, ends)
+}
+
+fn Model.place_at(self, offset: Int) -> Int { @shown().1.count(end => end <= offset) }
+
+// A caret stands right after the character before it, except that it never precedes the prefix
+// unless a minus does too.
+fn Model.offset_of(self, place: Int) -> Size {
+  format = @setup.format
+  minus_leads = @plain.starts_with("-") and not format.minus_follows_prefix
+  if @plain.is_empty() or (minus_leads and place == 0) { return 0 }
+  if place == 0 { return format.prefix.size }
+  if minus_leads and place == 1 { return 1 + format.prefix.size }
+  @shown().1[place - 1]
+}
+
+fn Model.view(self) -> View {
+  View { text: @shown().0, caret: @offset_of(@caret), anchor: @offset_of(@anchor), value: @value() }
+}
+
+fn at(time: Duration) -> MonotonicTime { MonotonicTime.distant_past() + 1h + time }
+
+fn Model.apply(edit self, event: Event) fails Refusal {
   match event {
-    :digit(digit) => insert_in_both(edit field, edit model, "{digit}")
-    :minus => insert_in_both(edit field, edit model, "-")
-    :point => {
-      is_taken = model.insert(".")
-      field.type_key(model.format.decimal_separator) catch _ { expect not is_taken }
+    :digit(digit) => @insert("{digit}")
+    :digits(number) => for key in "{number}".chars { @insert("{key}") }
+    :minus => @insert("-")
+    :point => if @anchor == @caret and @plain[@caret..].starts_with(".") {
+      @place(@caret + 1)
+      @timer = none
+    } else {
+      @insert(".")
     }
-    :paste(number) => insert_in_both(edit field, edit model, "{number}", true)
-    :backspace => {
-      field.delete(:left)
-      _ = model.before.pop()
+    :paste_digits(number) => @insert("{number}")
+    :paste(is_negative, numeral) => {
+      @insert(model_paste(sign_of(is_negative), numeral.unsigned(), @setup.format, @setup.places))
     }
-    :left => {
-      field.move(:left)
-      if model.before.pop() is some(c) { model.after = "{c}{model.after}" }
+    :paste_amount(units, places) => {
+      text = plain_text(Integer.from_int(units), places)
+      spare = Int(10).pow(max(places - @setup.places, 0))
+      shortened = plain_text(Integer.from_int(units / spare), min(places, @setup.places))
+      @insert(if units % spare == 0 { shortened } else { text })
     }
-    :click(offset) => {
-      field.select(offset, offset)
-      passed = model.text().first_bytes(offset).char_list()
-      digit_count = passed.count(c => c.is_digit() or c == '-')
-      point = model.format.decimal_separator
-      has_point = passed.count(c => c == point) > model.format.prefix.count("{point}")
-      model.split(model.before + model.after, digit_count + if has_point { 1 } else { 0 })
+    :set_value(units, places) => {
+      scaled = Int(units) * Int(10).pow(@setup.places)
+      if scaled % Int(10).pow(places) != 0 { fail :too_many_places }
+      @settle(Integer.from_int(scaled / Int(10).pow(places)))
+      @place(@plain.size)
+      @timer = none
     }
-    :step(direction) => {
-      field.step(direction)
-      model.settle(
-        (model.cents() else Integer.from_int(0)).add_int(if direction is :up { 75 } else { -75 })
-      )
+    :clear => self = Model { setup: @setup, now: @now }
+    :delete(motion) => {
+      other = if @anchor == @caret { @neighbor(motion) } else { @anchor }
+      @plain = @plain[..min(other, @caret)] + @plain[max(other, @caret)..]
+      @place(min(other, @caret))
+      @timer = none
     }
+    :move(motion, true) => @caret = @neighbor(motion)
+    :move(:left, _) if @anchor != @caret => @place(min(@anchor, @caret))
+    :move(:right, _) if @anchor != @caret => @place(max(@anchor, @caret))
+    :move(motion, _) => @place(@neighbor(motion))
+    :click(offset) => @place(@place_at(offset))
+    :drag(anchor, caret) => (@anchor, @caret) = (@place_at(anchor), @place_at(caret))
+    :select_all => (@anchor, @caret) = (0, @plain.size)
+    :step(direction, count) => @step(direction, count)
+    :press(direction) => if @timer?.direction != direction {
+      @step(direction, 1)
+      @timer = Timer { direction, pressed_at: @now, due: @setup.speeds.first()?.after }
+    }
+    :tick(ms) => @wait(ms * 1ms)
+    :release(ms) => {
+      @wait(ms * 1ms)
+      @timer = none
+    }
+    :cancel => @timer = none
+    :commit => _ = @commit()
+  }
+}
+
+// Makes the call that an event stands for. `model` is as it was before the event.
+fn apply(edit field: Field, model: Model, event: Event) fails Refusal {
+  match event {
+    :digit(digit) => field.type_key(Char(u8('0' + digit)))
+    :digits(number) => for key in "{number}".chars { field.type_key(key) }
+    :minus => field.type_key('-')
+    :point => field.type_key(model.setup.format.decimal_separator)
+    :paste_digits(number) => field.paste("{number}")
+    :paste(is_negative, numeral) => field.paste(sign_of(is_negative) + numeral.unsigned())
+    :paste_amount(units, places) =>
+      field.paste_amount(Amount { units: Integer.from_int(units), places })
+    :set_value(units, places) => field.set_value(Amount { units: Integer.from_int(units), places })
+    :clear => field.clear()
+    :delete(motion) => field.delete(motion)
+    :move(motion, is_selecting) => field.move(motion, is_selecting)
+    :click(offset) => field.select(offset, offset)
+    :drag(anchor, caret) => field.select(anchor, caret)
+    :select_all => field.select_all()
+    :step(direction, count) => field.step(direction, count)
+    :press(direction) => field.press(direction, at(model.now))
+    :tick(ms) => field.tick(at(model.now + ms * 1ms))
+    :release(ms) => field.release(at(model.now + ms * 1ms))
+    :cancel => field.release()
     :commit => {
-      _ = field.commit()
-      if model.cents() is some(cents) { model.settle(cents) } else { model.split("", 0) }
+      var committed = copy model
+      expect field.commit() == committed.commit()
     }
   }
 }
 
-test "a session matches the model" (index: FormatIndex, events: List<Event>) {
-  format = formats[index]
-  var field = Field.new(Options { format, min: "-500", max: "1000000", step: "0.75" })
-  var model = Model { format }
+fn expect_as_modeled(setup: Setup, events: [Event]) {
+  var field = Field.new(setup.options()), model = Model { setup }
   for event in events {
-    apply(edit field, edit model, event)
+    var refused: Refusal? = none, expected: Refusal? = none
+    apply(edit field, model, event) catch refusal { refused = refusal }
+    model.apply(event) catch refusal { expected = refusal }
+    expect refused == expected
+
     view = field.view()
-    expect view.text == model.text()
-    expect digits(view.text[..view.caret]) == digits(model.before)
-    expect view.value?.units == model.cents()
+    expect view == model.view()
+    expect digits(view.text[..view.caret]) == digits(model.plain[..model.caret])
+    expect field.next_tick() == model.next_tick()
   }
+}
+
+fn Model.next_tick(self) -> MonotonicTime? {
+  timer = try @timer
+  at(timer.pressed_at + try timer.due)
+}
+
+test "a session with a price matches the model" (index: FormatIndex, events: List<Event>) {
+  setup = Setup {
+    format: formats[index],
+    places: 2,
+    pads_fraction: true,
+    min: -500_00,
+    max: 1_000_000_00,
+    step: 75,
+    speeds: Options {}.speeds,
+  }
+
+  expect_as_modeled(setup, events)
+}
+
+type AnyFormat = Int where 0 <= it <= 10
+type Lag = Int where 20 <= it <= 900
+type Stages = List<(Lag, Lag, Step)> where it.size <= 3
+
+test "a session with any options matches the model" (
+  index: AnyFormat,
+  places: Places,
+  pads_fraction: Bool,
+  limits: (i32?, i32?),
+  step: Step,
+  stages: Stages,
+  events: List<Event>,
+) {
+  var low = limits.0.map(limit => Int(limit)), high = limits.1.map(limit => Int(limit))
+  if low is some(a) and high is some(b) and a > b { (low, high) = (b, a) }
+
+  var speeds = List<Speed>(), after = 0s
+  for (wait, interval, steps) in stages {
+    after += wait * 1ms
+    speeds.push(Speed { after, interval: interval * 1ms, steps })
+  }
+
+  format = (formats + odd_formats)[index]
+  expect_as_modeled(
+    Setup { format, places, pads_fraction, min: low, max: high, step, speeds },
+    events,
+  )
 }
 
 test "with any accepted affixes and separators, the field's text pastes back as its number" {
