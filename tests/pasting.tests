@@ -23,6 +23,12 @@ test "signs, the field's affixes and blank edges are understood" {
   expect pasted(each("+5€", "5\u{a0}€"), german) == amount("5.00")
 }
 
+test "every kind of minus and of group space is understood" {
+  minus = each('-', '\u{2212}', '\u{2013}', '\u{ff0d}')
+  space = each(' ', '\u{a0}', '\u{2007}', '\u{2009}', '\u{202f}')
+  expect pasted("{minus}1{space}234") == amount("-1234.00")
+}
+
 test "a paste with two readings is refused with both" {
   (text, format, places) = each(
     ("1,234", dollars, 3),
