@@ -91,6 +91,9 @@ pub fn Field.view(self) -> View {
     == digits_in(@entry.symbols.bytes[..@entry.caret])
   claim digits_in(result.text.bytes[..result.anchor])
     == digits_in(@entry.symbols.bytes[..@entry.anchor])
+
+  // All of the entry's digits are shown, and the value is the number that they spell.
+  claim @digits_before(result.text, result.text.size) == digits_in(@entry.symbols)
   claim result.value == @value()
 
   shown = lay_out(@entry, @format)
@@ -100,7 +103,12 @@ pub fn Field.view(self) -> View {
 
 // Returns exactly the number that's shown, or none if there's no digit yet. Until it's committed,
 // it may be out of range.
-pub fn Field.value(self) -> Amount? { @entry.value() }
+pub fn Field.value(self) -> Amount? {
+  claim (result is not none) == @entry.has_number()
+  claim if result is some(value) { @entry.spells(value) }
+
+  @entry.value()
+}
 
 // Types a digit of any script, a minus or the decimal separator, in place of the selection.
 pub fn Field.type_key(edit self, key: Char) fails Refusal {
