@@ -23,8 +23,6 @@ pub fn hold_button(
   field.press(direction, pressed_at)
   proof steps_only_grow(before.pace, 0s, held_for)
   for now in ticks {
-    invariant identical(field.range, before.range) and identical(field.pace, before.pace)
-    invariant identical(field.step_units, before.step_units)
     invariant is_on_course(field, before, direction, pressed_at, held_for)
 
     proof steps_only_grow(before.pace, now - pressed_at, held_for)

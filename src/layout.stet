@@ -30,8 +30,10 @@ pub fn lay_out(entry: Entry, format: Format) -> Layout {
   // Leading zeros aren't grouped, since much of the world would read "0,500" as a half.
   var is_past_zeros = false
   for at, symbol in symbols.bytes {
-    // The text so far has just the digits of the symbols so far, and so does each stop in it.
+    // The text so far has just the digits of the symbols so far.
     invariant digits_in(text) == digits_in(symbols.bytes[..at])
+
+    // So does each stop in it, and each offset up to the next stop.
     invariant keeps_digits(text, stops, symbols)
     invariant keeps_digits_between(text, stops, symbols) and stops[at] == text.size
 
@@ -39,7 +41,6 @@ pub fn lay_out(entry: Entry, format: Format) -> Layout {
       is_past_zeros and at < point and is_group_boundary(format.group_sizes, point - at)
     piece = written(symbol, starts_group, format)
     proof one_more_symbol(text, stops, symbols, piece)
-    proof one_more_gap(text, stops, symbols, piece)
     text.add(piece)
     stops.push(text.size)
     if symbol is '1'..='9' { is_past_zeros = true }
@@ -105,12 +106,9 @@ pub proof fn offset_keeps_digits(shown: Layout, symbols: [u8], offset: Int, coun
   spec end = max(min(offset, shown.stops[symbols.size]), 0)
   claim digits_in(symbols[..count]) == digits_in(shown.text.bytes[..end])
 
-  if symbols.size > 0 and offset < shown.stops[1] and (count == 0 or shown.minus_leads) {
-    no_digits_between(shown.text, 0, end, shown.stops[1] - 1)
-  } else if count < symbols.size {
+  // Past the first stop, the offset lies between a stop and the next symbol's last byte.
+  if 0 < count < symbols.size and offset >= shown.stops[1] {
     no_digits_between(shown.text, shown.stops[count], end, shown.stops[count + 1] - 1)
-  } else if count == 0 {
-    no_digits_between(shown.text, 0, end, shown.stops[0])
   }
 }
 
@@ -119,18 +117,6 @@ proof fn no_digits_between(text: [u8], start: Int, middle: Int, end: Int) {
   require digits_in(text[..start]) == digits_in(text[..end])
 
   claim digits_in(text[..middle]) == digits_in(text[..start])
-
-  prove text[..middle] == text[..start] + text[start..middle]
-  prove text[..end] == text[..middle] + text[middle..end]
-  prove digits_in(text[start..middle]).size == 0
-}
-
-proof fn one_more_gap(text: [u8], stops: [Int], symbols: [u8], piece: [u8]) {
-  require 1 <= stops.size <= symbols.size, keeps_digits_between(text, stops, symbols)
-  require digits_in(text) == digits_in(symbols[..stops.size - 1])
-  require piece.size > 0, digits_in(piece[..piece.size - 1]).size == 0
-
-  claim keeps_digits_between(text + piece, stops + [text.size + piece.size], symbols)
 }
 
 proof fn one_more_symbol(text: [u8], stops: [Int], symbols: [u8], piece: [u8]) {

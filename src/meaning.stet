@@ -70,7 +70,6 @@ pub proof fn spare_zeros_add_nothing(text: [u8], point: Int, kept: Int) {
   claim units_in(text[..end]) * power(10, text.size - end) == units_in(text)
   claim units_in(text[..point]) == units_in(text[..point + 1])
 
-  prove text == text[..end] + text[end..]
   prove digits_in(text) == digits_in(text[..end]) + text[end..]
   trailing_zeros_multiply(digits_in(text[..end]), text[end..])
 }

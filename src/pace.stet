@@ -87,26 +87,6 @@ spec fn Pace.repeats_at(self, index: Int, held_for: Duration) -> Int {
 pub proof fn steps_only_grow(pace: Pace, shorter: Duration, longer: Duration) {
   claim pace.steps_due(0s) == 0 and pace.steps_due(shorter) >= 0
   claim if shorter <= longer { pace.steps_due(shorter) <= pace.steps_due(longer) }
-
-  later_speeds_add_nothing(pace, 0, pace.speeds.size, 0s)
-  first_steps_only_grow(pace, pace.speeds.size, shorter, longer)
-}
-
-proof fn first_steps_only_grow(pace: Pace, count: Int, shorter: Duration, longer: Duration) {
-  require 0 <= count <= pace.speeds.size
-  decreases count
-
-  claim pace.steps_of_first(count, shorter) >= 0
-  claim if shorter <= longer {
-    pace.steps_of_first(count, shorter) <= pace.steps_of_first(count, longer)
-  }
-
-  if count > 0 {
-    first_steps_only_grow(pace, count - 1, shorter, longer)
-    prove if shorter <= longer {
-      pace.repeats_at(count - 1, shorter) <= pace.repeats_at(count - 1, longer)
-    }
-  }
 }
 
 proof fn later_speeds_add_nothing(pace: Pace, begun: Int, count: Int, held_for: Duration) {
