@@ -68,19 +68,36 @@ A value is an `Amount`, an exact decimal of any size. `amount.to<Usd>()` and `Am
 
 ## What's proved
 
-These hold for every call that returns.
+These hold for every call that returns. The *entry* is the number as plain text, with no group separators or affixes.
 
-- The digits before the caret in the view are the digits before it in the ungrouped entry, in every format.
+**Options**
+- A field that `Field.new` returns has the range, step, format, places and speeds of its options, and no call changes them.
+
+**The caret and the value**
+- The view shows just the entry's digits, and the same ones lie before the caret and before the anchor, in every format.
+- Each end of a click or a drag keeps the digits that lie before it in the view.
+- Arrows, Home and End move the caret through the entry as in a text box, and with Shift they leave the anchor. A deletion takes out just the selection, or what that motion would pass over.
 - The value is exactly the number that the entry spells, and there is one exactly when the entry has a digit.
-- Whatever the range is, a digit, `-` or decimal separator typed at the end is taken if it continues a number that fits the places.
-- Committing leaves a number that's in range unchanged. It moves any other to the nearest limit, and says so.
-- `step` moves the number by exactly that many steps, or to the nearest limit if that would be out of range. A `tick` that changes the number leaves it in range.
+
+**Typing and pasting**
+- Whatever the range is, and wherever the caret is, a digit from 0 to 9, `-` or the decimal separator replaces the selection if that leaves the start of a number that fits the places. So does a paste, once its reading is known.
+- A reading that's picked in place of the whole entry becomes the value, with its sign, or is refused. It's taken if it has no more places than the field. The same goes for `set_value`.
+- One to three digits that don't start with 0, a `.` or `,`, and three more digits are never read as a fraction unasked. They're refused as ambiguous, unless the mark is the field's group separator and the field has fewer than three places. Splitting a paste into those parts, and the two readings that are shown, are only tested.
 - A refused key, paste or `set_value` changes nothing.
+
+**Committing and stepping**
+- Committing leaves a number that's in range unchanged. It moves any other to the nearest limit, and says so.
+- `step` moves the number by exactly that many steps, or to the nearest limit if that would be out of range. So does `tick`, with all the steps that have come due.
+- After `press`, any ticks that are no later than the release, and `release(now)`, the number depends on how long the button was held and not on the ticks. It has taken one step and then every repeat that the speeds give, up to a limit. See [proved.stet](proved.stet).
 
 ## What's only tested
 
-- Which readings a paste has, and so which pastes are refused as ambiguous.
-- Where the sign, separators and affixes are written, and how clicks, arrows and deletions move the caret. Whole sessions are compared with a plain model.
-- How many steps a held button takes, and that this doesn't depend on how often it's ticked.
-- That `Field.new` sets up the range and the step that the options give.
+- Which readings any other paste has, and so which are refused as ambiguous. Pastes are compared with a model that writes their digits in each notation, on a grid of short texts with one or two marks and on generated longer ones.
+- Where the sign, separators and affixes are written, and which side of the sign or the decimal separator a click lands on.
+- Other keys, such as another script's digits, which refusal is given, and when zeros make way for a digit.
+- How a finished number is tidied, and where the caret goes after a commit or a step.
+- `next_tick`, that an edit or a commit ends a hold, and that pressing the other button takes the steps that were due.
+- Which options `Field.new` accepts, and the conversions to and from your own Decimals.
 - That no call panics. Some indexes and sizes are checked at run time.
+
+Generated sessions of every kind of call, with varied formats, places, ranges, steps and speeds, are compared with a plain model after each event.
