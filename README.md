@@ -74,7 +74,7 @@ These hold for every call that returns. The *entry* is the number as plain text,
 - A field that `Field.new` returns has the range, step, format, places and speeds of its options, and no call changes them.
 
 **The caret and the value**
-- The view shows just the entry's digits, and the same ones lie before the caret and before the anchor, in every format.
+- Up to its suffix, the view shows just the entry's digits, and the same ones lie before the caret and before the anchor, in every format.
 - Each end of a click or a drag keeps the digits that lie before it in the view.
 - Arrows, Home and End move the caret through the entry as in a text box, and with Shift they leave the anchor. A deletion takes out just the selection, or what that motion would pass over.
 - The value is exactly the number that the entry spells, and there is one exactly when the entry has a digit.
