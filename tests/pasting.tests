@@ -54,6 +54,13 @@ test "the field's own grouping wins only over a fraction that it has no places f
   expect pasted("1,2345", chinese, 4) fails :ambiguous(_, _)
 }
 
+test "a comma or a full stop after a paste doesn't settle a doubt" {
+  expect pasted("1.234,", dollars, 3) fails :ambiguous(_, _)
+  expect pasted("12.500,") fails :ambiguous(_, _)
+  expect pasted("1,234.", german, 3) fails :ambiguous(_, _)
+  expect pasted("1,234.") == amount("1234.00")
+}
+
 test "the range neither settles a doubt nor blocks a paste" {
   var field = Field.new(Options { places: 3, max: "10" })
   expect field.paste("1,234") fails :ambiguous(_, _)
