@@ -108,6 +108,22 @@ test "every short paste with two marks is read as the model reads it" {
   }
 }
 
+test "a paste that's taken with a mark after it means the same without the mark" {
+  (format, places) = (each(formats + odd_formats), each(0..=4))
+  for first in ["", "0", "-7", "07", "123", "1234", "1,234"] {
+    for mark in ".,' ’٫٬_".chars {
+      for last in ["", "50", "500", "567", "5678"] {
+        text = "{first}{mark}{last}"
+        for punctuation in ".,٫'".chars {
+          :taken(value) = actual("{text}{punctuation}", format, places) else continue
+          expect (text, punctuation, actual(text, format, places))
+            == (text, punctuation, :taken(value))
+        }
+      }
+    }
+  }
+}
+
 type Choice = Int where 0 <= it <= 11
 
 fn pick<T: Copy>(items: [T], choice: Choice) -> T { items[choice % items.size] }
