@@ -26,6 +26,7 @@ Typing
 Pasting
 - A paste may group in the field's own way, or in threes or Indian style with `.`, `,`, a space, an apostrophe or the Arabic separator. The range never decides between readings.
 - A paste that starts with the field's group separator, such as `,500`, is refused, since it may be the end of a longer number. `0,500` is only ever a fraction.
+- A separator at the very end of a paste may be punctuation, so it settles no doubt: `1.234,` is as ambiguous as `1.234`.
 - A paste may have a leading sign and the field's own affixes. Other currencies, exponents, parentheses, and tabs or line breaks between digits are refused.
 - Zeros beyond the field's places are dropped, and any other digit there is refused.
 

@@ -15,7 +15,17 @@ type Numeral { sign: Text, runs: List<Text>, marks: List<Char> } where runs.size
 // be going into the middle of an entry.
 pub fn read_paste(text: Str, format: Format, places: Size) -> Text fails Refusal {
   numeral = scan(text, format) else fail :not_a_number
-  numeral.only_reading(format, places)
+  reading = numeral.only_reading(format, places)
+
+  // A point with no digit after it may be a full stop or a list's comma, so it settles no doubt.
+  if reading.ends_with(".") { _ = numeral.without_last_mark().only_reading(format, places) }
+  reading
+}
+
+fn Numeral.without_last_mark(self) -> Numeral {
+  require not @marks.is_empty()
+
+  Numeral { sign: @sign, runs: @runs[..@marks.size], marks: @marks[..@marks.size - 1] }
 }
 
 fn Numeral.only_reading(self, format: Format, places: Size) -> Text fails Refusal {

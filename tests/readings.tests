@@ -54,6 +54,12 @@ pub fn model_paste(sign: Str, unsigned: Str, format: Format, places: Size) -> Te
     }
   }
 
+  // The last mark may be punctuation, so any doubt about the text before it remains.
+  if taken.ends_with(".") {
+    chars = text.char_list()
+    _ = model_paste(sign, Text.from_chars(chars[..chars.size - 1]), format, places)
+  }
+
   var shortest = copy taken
   while amount("0" + shortest).places > places and shortest.ends_with("0") { _ = shortest.pop() }
   if amount("0" + shortest).places <= places { taken = shortest }
