@@ -135,6 +135,25 @@ test "a paste goes in at the caret" {
   expect shown(field) == "1,000.5|9"
 }
 
+test "a piece of a grouped number isn't taken for a fraction beside other digits" {
+  (keys, piece, alone) =
+    each(("5", "000,000", "0.00"), ("10", "0,500", "0.50"), ("1", "2,3", "2.30"))
+  var field = typed(keys)
+  expect field.paste(piece) fails :not_a_number
+
+  field.select_all()
+  field.paste(piece)
+  expect field.value() == amount(alone)
+}
+
+test "beside other digits, no reading is offered that would lose a zero or the point" {
+  var field = typed("5", Options { places: 3 })
+  expect field.paste("01,234") fails :not_a_number
+  expect field.paste("1,234") fails :ambiguous(_, _)
+  field.move(:start)
+  expect field.paste("1,234.") fails :not_a_number
+}
+
 type Places = Int where 0 <= it <= 4
 
 test "what one field shows, another never takes for a different number" (
