@@ -1,6 +1,9 @@
 import big { Integer }
 import numberfield { Amount, Field, Format, Options, Refusal }
-import ./helpers { FormatIndex, amount, chinese, dollars, formats, french, german, shown, typed }
+import unicode
+import ./helpers {
+  FormatIndex, amount, chinese, dollars, formats, french, german, odd_formats, shown, typed,
+}
 
 fn pasted(text: Str, format: Format = dollars, places: Size = 2) -> Amount? {
   var field = Field.new(Options { format, places })
@@ -175,4 +178,43 @@ test "what one field shows, another never takes for a different number" (
   }
 
   expect taken == value
+}
+
+// Cuts the text between two offsets, and pastes it straight back. The paste may be refused, but if
+// it's taken, or two readings are offered, the number has to come back.
+fn expect_cut_to_paste_back(original: Field, start: Size, end: Size) {
+  text = original.view().text
+  var field = copy original
+  field.select(start, end)
+  field.delete(:left)
+  field.paste(text[start..end]) catch refusal {
+    :ambiguous(whole, fraction) = refusal else return
+    values = [whole, fraction].map(reading => value_after_picking(field, reading))
+    expect (text, start, end, values.has(original.value())) == (text, start, end, true)
+    return
+  }
+
+  expect (text, start, end, field.value()) == (text, start, end, original.value())
+}
+
+fn value_after_picking(take field: Field, reading: Amount) -> Amount? {
+  field.paste_amount(reading) catch _ { return none }
+  field.value()
+}
+
+test "any part of a field's text that's cut and pasted back leaves the same number" {
+  (format, places) = (each(formats + odd_formats), each(0, 2, 3, 6))
+  for plain in ["1000000", "100500", "-501234", "1234567", "1234.5", "-1034.05", "10034.567"] {
+    var field = Field.new(Options { format, places, pads_fraction: false })
+    field.set_value(amount(plain)) catch :too_many_places { continue }
+    text = field.view().text
+
+    // A selection can start or end beside any character, short of the affixes.
+    first = if plain.starts_with("-") { 0 } else { format.prefix.size }
+    offsets = unicode.char_indices(text).map(((at, _)) => at) + [text.size]
+    ends = offsets.filter(at => first <= at <= text.size - format.suffix.size)
+    for i, start in ends {
+      for end in ends[i + 1..] { expect_cut_to_paste_back(field, start, end) }
+    }
+  }
 }
