@@ -25,7 +25,8 @@ Typing
 
 Pasting
 - A paste may group in the field's own way, or in threes or Indian style with `.`, `,`, a space, an apostrophe or the Arabic separator. The range never decides between readings.
-- A paste that starts with the field's group separator, such as `,500`, is refused, since it may be the end of a longer number. `0,500` is only ever a fraction.
+- A paste that starts with the field's group separator, such as `,500`, is refused, since it may be the end of a longer number. `0,500` by itself is only ever a fraction.
+- Beside digits that stay in the entry, a paste may be a piece of a longer number. There it's refused if its only mark is the field's group separator and it isn't a whole number's grouping, as with `0,500` or `2,3`. An ambiguous one that starts with 0 or ends in a separator is refused with no readings, since picking one would lose that.
 - A separator at the very end of a paste may be punctuation, so it settles no doubt: `1.234,` is as ambiguous as `1.234`.
 - A paste may have a leading sign and the field's own affixes. Other currencies, exponents, parentheses, and tabs or line breaks between digits are refused.
 - Zeros beyond the field's places are dropped, and any other digit there is refused.

@@ -13,7 +13,7 @@ import ./src/layout { lay_out, offset_keeps_digits }
 import ./src/meaning { digits_in, is_start_of_number, is_written_as }
 import ./src/options { is_range_of, is_step_of, range_of, step_of }
 import ./src/pace { Pace }
-import ./src/paste { read_paste, without_spare_zeros }
+import ./src/paste { read_paste, read_piece, without_spare_zeros }
 import ./src/range { Range }
 import ./src/refusal
 
@@ -135,14 +135,14 @@ pub fn Field.paste(edit self, text: Str) fails Refusal {
   spec before = old @entry
 
   // The range neither picks a reading nor blocks one.
-  claim if read_paste(text, @format, before.places) fails refusal { fails refusal }
-  claim if read_paste(text, @format, before.places) returns symbols {
+  claim if reading_for(before, text, @format) fails refusal { fails refusal }
+  claim if reading_for(before, text, @format) returns symbols {
     if before.has_room_for(symbols) { succeeds and @entry.is_after_inserting(before, symbols) }
   }
 
   claim if fails { identical(self, old self) }
 
-  @paste_symbols(read_paste(text, @format, @entry.places))
+  @paste_symbols(reading_for(@entry, text, @format))
 }
 
 // Pastes a number whose meaning is known, such as the reading that the user picked.
@@ -352,6 +352,14 @@ spec fn Field.steps_owed(self, now: MonotonicTime) -> Int {
 // The digits before any offset into the view's text. Those of a suffix such as "m2" don't count.
 spec fn Field.digits_before(self, text: [u8], offset: Int) -> [u8] {
   digits_in(text[..max(min(offset, text.size - @format.suffix.size), 0)])
+}
+
+fn reading_for(entry: Entry, text: Str, format: Format) -> Text fails Refusal {
+  if entry.has_unselected_digit() {
+    read_piece(text, format, entry.places)
+  } else {
+    read_paste(text, format, entry.places)
+  }
 }
 
 fn Field.paste_symbols(edit self, symbols: Str) fails Refusal {

@@ -25,6 +25,11 @@ pub fn Entry.selection_start(self) -> Size { min(@anchor, @caret) }
 
 pub fn Entry.selection_end(self) -> Size { max(@anchor, @caret) }
 
+pub fn Entry.has_unselected_digit(self) -> Bool {
+  unselected = @symbols[..@selection_start()] + @symbols[@selection_end()..]
+  unselected.bytes.any(symbol => symbol.is_digit())
+}
+
 pub fn Entry.select(edit self, anchor: Size, caret: Size) {
   require anchor <= @symbols.size, caret <= @symbols.size
 

@@ -15,10 +15,32 @@ type Numeral { sign: Text, runs: List<Text>, marks: List<Char> } where runs.size
 // be going into the middle of an entry.
 pub fn read_paste(text: Str, format: Format, places: Size) -> Text fails Refusal {
   numeral = scan(text, format) else fail :not_a_number
-  reading = numeral.only_reading(format, places)
+  numeral.read(format, places)
+}
+
+// Reads a paste that's going in beside digits, where it may be a piece of a longer number.
+pub fn read_piece(text: Str, format: Format, places: Size) -> Text fails Refusal {
+  numeral = scan(text, format) else fail :not_a_number
+
+  // Where commas group, "0,500" may be the end of 100,500, and "2,3" the middle of 12,345.
+  if numeral.marks == [format.group_separator] and numeral.as_whole(format) is none {
+    fail :not_a_number
+  }
+
+  // An Amount has no leading zero or final point, and here it would matter if picking one lost
+  // them.
+  can_be_picked =
+    not numeral.runs[0].starts_with("0") and not numeral.runs[numeral.marks.size].is_empty()
+  numeral.read(format, places) catch refusal {
+    fail if can_be_picked { refusal } else { Refusal.not_a_number }
+  }
+}
+
+fn Numeral.read(self, format: Format, places: Size) -> Text fails Refusal {
+  reading = @only_reading(format, places)
 
   // A point with no digit after it may be a full stop or a list's comma, so it settles no doubt.
-  if reading.ends_with(".") { _ = numeral.without_last_mark().only_reading(format, places) }
+  if reading.ends_with(".") { _ = @without_last_mark().only_reading(format, places) }
   reading
 }
 

@@ -5,7 +5,7 @@ import numberfield {
   Amount, Commit, Direction, Field, Format, Motion, Options, Refusal, Speed, View,
 }
 import ./helpers { FormatIndex, formats, grouped, odd_formats }
-import ./readings { Numeral, model_paste }
+import ./readings { Numeral, model_paste, model_piece }
 
 type Digit = Int where 0 <= it <= 9
 type Offset = Int where -1 <= it <= 20
@@ -233,7 +233,13 @@ fn Model.apply(edit self, event: Event) fails Refusal {
     }
     :paste_digits(number) => @insert("{number}")
     :paste(is_negative, numeral) => {
-      @insert(model_paste(sign_of(is_negative), numeral.unsigned(), @setup.format, @setup.places))
+      (sign, text) = (sign_of(is_negative), numeral.unsigned())
+      kept = @plain[..min(@anchor, @caret)] + @plain[max(@anchor, @caret)..]
+      if digits(kept).is_empty() {
+        @insert(model_paste(sign, text, @setup.format, @setup.places))
+      } else {
+        @insert(model_piece(sign, text, @setup.format, @setup.places))
+      }
     }
     :paste_amount(units, places) => {
       text = plain_text(Integer.from_int(units), places)

@@ -209,10 +209,11 @@ test "any part of a field's text that's cut and pasted back leaves the same numb
     field.set_value(amount(plain)) catch :too_many_places { continue }
     text = field.view().text
 
-    // A selection can start or end beside any character, short of the affixes.
-    first = if plain.starts_with("-") { 0 } else { format.prefix.size }
+    // A selection can start or end beside any character, but never inside an affix.
+    minus_leads = plain.starts_with("-") and not format.minus_follows_prefix
+    first = format.prefix.size + if minus_leads { 1 } else { 0 }
     offsets = unicode.char_indices(text).map(((at, _)) => at) + [text.size]
-    ends = offsets.filter(at => first <= at <= text.size - format.suffix.size)
+    ends = offsets.filter(at => at == 0 or first <= at <= text.size - format.suffix.size)
     for i, start in ends {
       for end in ends[i + 1..] { expect_cut_to_paste_back(field, start, end) }
     }

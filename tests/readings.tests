@@ -67,6 +67,21 @@ pub fn model_paste(sign: Str, unsigned: Str, format: Format, places: Size) -> Te
   sign + taken
 }
 
+// Returns what a paste puts in beside other digits, where it may be a piece of a longer number.
+pub fn model_piece(sign: Str, unsigned: Str, format: Format, places: Size) -> Text fails Refusal {
+  text = with_plain_spaces(unsigned).trim()
+  found = readings(text, format)
+  is_torn = text.count("{format.group_separator}") == 1
+    and text.replace("{format.group_separator}", "") == digits(text)
+    and not found.has(digits(text))
+  if is_torn { fail :not_a_number }
+
+  model_paste(sign, unsigned, format, places) catch :ambiguous(whole, fraction) {
+    if whole.text() != sign + found[0] { fail :not_a_number }
+    fail :ambiguous(whole, fraction)
+  }
+}
+
 type Outcome = taken(Amount?) | refused(Refusal)
 
 fn actual(text: Str, format: Format, places: Size) -> Outcome {
