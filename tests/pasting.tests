@@ -64,6 +64,14 @@ test "a comma or a full stop after a paste doesn't settle a doubt" {
   expect pasted("1,234.") == amount("1234.00")
 }
 
+test "a dot right after an abbreviated prefix may be the abbreviation's" {
+  (prefix, text) = each(("Rs ", "Rs.500"), ("Rs", "Rs.500"), ("रु ", "रु.500"), ("S/ ", "S/.500"))
+  expect pasted(text, Format { prefix }) fails :ambiguous(_, _)
+  expect pasted("Rs .50", Format { prefix: "Rs " }) == amount("0.50")
+  expect pasted("Rs..50", Format { prefix: "Rs." }) == amount("0.50")
+  expect pasted("$.50") == amount("0.50")
+}
+
 test "the range neither settles a doubt nor blocks a paste" {
   var field = Field.new(Options { places: 3, max: "10" })
   expect field.paste("1,234") fails :ambiguous(_, _)
