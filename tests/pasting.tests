@@ -227,3 +227,21 @@ test "any part of a field's text that's cut and pasted back leaves the same numb
     }
   }
 }
+
+test "a price is never misread for the way that its currency is abbreviated" {
+  endings = ["", " ", ".", ". "]
+  name = each("Rs", "kr", "CHF", "руб", "रु", "S/")
+  (written, own) = (each(endings), each(endings))
+  for number in ["5", "-50", "500", "1500", "1,500", "0.5", "-12.50"] {
+    value = amount(number.replace(",", "")).with_places(2)
+    sign = if number.starts_with("-") { "-" } else { "" }
+    text = "{sign}{name}{written}{number.trim_prefix("-")}"
+    taken = pasted(text, Format { prefix: "{name}{own}" }) catch Refusal(refusal) {
+      expect written != own
+      if refusal is :ambiguous(whole, _) { expect whole.with_places(2) == value }
+      continue
+    }
+
+    expect (text, taken) == (text, value)
+  }
+}
