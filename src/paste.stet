@@ -9,7 +9,14 @@ import ./refusal { Refusal }
 
 // A number as it was written: runs of ASCII digits, which may be empty, with a mark between each
 // two.
-type Numeral { sign: Text, runs: List<Text>, marks: List<Char> } where runs.size == marks.size + 1
+type Numeral {
+  sign: Text,
+  runs: List<Text>,
+  marks: List<Char>,
+
+  // It starts with a dot that may only end an abbreviation, as in "Rs.500".
+  has_prefix_dot: Bool,
+} where runs.size == marks.size + 1
 
 // Returns the symbols of the text's only plausible reading. They keep their zeros, since "000" may
 // be going into the middle of an entry.
@@ -38,6 +45,9 @@ pub fn read_piece(text: Str, format: Format, places: Size) -> Text fails Refusal
 
 fn Numeral.read(self, format: Format, places: Size) -> Text fails Refusal {
   reading = @only_reading(format, places)
+  if @has_prefix_dot {
+    fail :ambiguous(amount_of(@sign + @runs.join("")), amount_of(reading))
+  }
 
   // A point with no digit after it may be a full stop or a list's comma, so it settles no doubt.
   if reading.ends_with(".") { _ = @without_last_mark().only_reading(format, places) }
@@ -47,7 +57,7 @@ fn Numeral.read(self, format: Format, places: Size) -> Text fails Refusal {
 fn Numeral.without_last_mark(self) -> Numeral {
   require not @marks.is_empty()
 
-  Numeral { sign: @sign, runs: @runs[..@marks.size], marks: @marks[..@marks.size - 1] }
+  Numeral { ..self, runs: @runs[..@marks.size], marks: @marks[..@marks.size - 1] }
 }
 
 fn Numeral.only_reading(self, format: Format, places: Size) -> Text fails Refusal {
@@ -104,8 +114,8 @@ pub fn without_spare_zeros(symbols: Str, places: Size) -> Text {
 fn scan(text: Str, format: Format) -> Numeral? {
   trimmed = visible(text)
   (outer_sign, unsigned) = unicode.split_prefix_where(trimmed, is_sign)
-  inside =
-    unicode.trim(unsigned).trim_prefix(visible(format.prefix)).trim_suffix(visible(format.suffix))
+  (affixed, prefix) = (unicode.trim(unsigned), visible(format.prefix))
+  inside = affixed.trim_prefix(prefix).trim_suffix(visible(format.suffix))
   (inner_sign, body) = unicode.split_prefix_where(unicode.trim(inside), is_sign)
   signs = (outer_sign + inner_sign).char_list()
   if signs.size > 1 { return none }
@@ -121,7 +131,13 @@ fn scan(text: Str, format: Format) -> Numeral? {
   }
 
   if runs.all(run => run.is_empty()) { return none }
-  Numeral { sign: if signs.any(is_minus) { "-" } else { "" }, runs, marks }
+  has_prefix_dot = could_take_dot(prefix) and affixed.starts_with("{prefix}.")
+  Numeral { sign: if signs.any(is_minus) { "-" } else { "" }, runs, marks, has_prefix_dot }
+}
+
+// People write "Rs." for "Rs" and "S/." for "S/", but "$.50" is fifty cents.
+fn could_take_dot(prefix: Str) -> Bool {
+  prefix.char_list().any(unicode.is_letter) and not prefix.ends_with(".")
 }
 
 // Reads every mark as a group separator.

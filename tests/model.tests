@@ -4,7 +4,7 @@ import big { Integer }
 import numberfield {
   Amount, Commit, Direction, Field, Format, Motion, Options, Refusal, Speed, View,
 }
-import ./helpers { FormatIndex, formats, grouped, odd_formats }
+import ./helpers { FormatIndex, amount, formats, grouped, odd_formats }
 import ./readings { Numeral, model_paste, model_piece }
 
 type Digit = Int where 0 <= it <= 9
@@ -389,6 +389,13 @@ test "with any accepted affixes and separators, the field's text pastes back as 
         for key in keys.replace(".", "{decimal_separator}").chars { field.type_key(key) }
         view = field.view()
         field.select_all()
+        if prefix == "x" and decimal_separator == '.' and keys.trim_prefix("-") == ".5" {
+          // Like "Rs.5", "x.5" has two readings.
+          both = Refusal.ambiguous(amount(keys.replace(".", "")), amount(keys))
+          expect field.paste(view.text) fails refusal and refusal == both
+          continue
+        }
+
         field.paste(view.text)
         expect field.view() == view
       }
