@@ -129,6 +129,11 @@ test "text that might mean something else is refused" {
   expect pasted(text) fails :not_a_number
 }
 
+test "a hidden character that may change the number isn't dropped" {
+  // A PDF may give a soft hyphen for a dash, and the override shows "21" as 12.
+  expect pasted(each("\u{ad}5", "10\u{ad}20", "\u{202e}21\u{202c}")) fails :not_a_number
+}
+
 test "a paste loses spare zeros, but is never rounded" {
   expect pasted("1.5000") == amount("1.50")
   expect pasted("12.00", dollars, 0) == amount("12")
