@@ -29,6 +29,7 @@ Pasting
 - Beside digits that stay in the entry, a paste may be a piece of a longer number. There it's refused if its only mark is the field's group separator and it isn't a whole number's grouping, as with `0,500` or `2,3`. An ambiguous one that starts with 0 or ends in a separator is refused with no readings, since picking one would lose that.
 - A separator at the very end of a paste may be punctuation, so it settles no doubt: `1.234,` is as ambiguous as `1.234`.
 - A paste may have a leading sign and the field's own affixes. Other currencies, exponents, parentheses, and tabs or line breaks between digits are refused.
+- Direction marks and zero-width spaces in a paste are ignored. A hidden character that may change the number, such as a soft hyphen or a right-to-left override, is refused.
 - A dot right after a prefix that has a letter may end an abbreviation. So where the prefix is `Rs`, `Rs.500` is never taken for a half unasked, though `Rs .50` and `$.50` are.
 - Zeros beyond the field's places are dropped, and any other digit there is refused.
 

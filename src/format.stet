@@ -90,7 +90,7 @@ pub fn is_minus(c: Char) -> Bool { c is '-' | '\u{2212}' | '\u{2013}' | '\u{ff0d
 pub fn is_sign(c: Char) -> Bool { c == '+' or is_minus(c) }
 
 // Drops the spaces around some text, and any invisible characters such as direction marks.
-pub fn visible(text: Str) -> Text {
+fn visible(text: Str) -> Text {
   unicode.trim(Text.from_chars(text.char_list().filter(c => not unicode.is_default_ignorable(c))))
 }
 

@@ -3,7 +3,7 @@
 import big { power }
 import unicode
 import ./amount { Amount }
-import ./format { Format, is_group_space, is_minus, is_sign, visible }
+import ./format { Format, is_group_space, is_minus, is_sign }
 import ./meaning { is_start_of_number, places_in, units_in }
 import ./refusal { Refusal }
 
@@ -112,10 +112,10 @@ pub fn without_spare_zeros(symbols: Str, places: Size) -> Text {
 // Takes off the sign and the field's own affixes. Any other affix is left in, to be refused,
 // because it may change the meaning, as in "5k", "(5)" or another currency.
 fn scan(text: Str, format: Format) -> Numeral? {
-  trimmed = visible(text)
+  trimmed = without_hints(text)
   (outer_sign, unsigned) = unicode.split_prefix_where(trimmed, is_sign)
-  (affixed, prefix) = (unicode.trim(unsigned), visible(format.prefix))
-  inside = affixed.trim_prefix(prefix).trim_suffix(visible(format.suffix))
+  (affixed, prefix) = (unicode.trim(unsigned), without_hints(format.prefix))
+  inside = affixed.trim_prefix(prefix).trim_suffix(without_hints(format.suffix))
   (inner_sign, body) = unicode.split_prefix_where(unicode.trim(inside), is_sign)
   signs = (outer_sign + inner_sign).char_list()
   if signs.size > 1 { return none }
@@ -133,6 +133,23 @@ fn scan(text: Str, format: Format) -> Numeral? {
   if runs.all(run => run.is_empty()) { return none }
   has_prefix_dot = could_take_dot(prefix) and affixed.starts_with("{prefix}.")
   Numeral { sign: if signs.any(is_minus) { "-" } else { "" }, runs, marks, has_prefix_dot }
+}
+
+// Drops the spaces around some text, and the hints that programs hide in it. Any other hidden
+// character is left in, to be refused, since a soft hyphen may have been shown as a minus.
+fn without_hints(text: Str) -> Text {
+  unicode.trim(Text.from_chars(text.char_list().filter(c => not is_hint(c))))
+}
+
+table is_hint(c: Char) -> Bool {
+  // Direction marks, apart from the override that would show digits in reverse.
+  '\u{61c}' or '\u{200e}' or '\u{200f}' => true
+  '\u{202a}'..='\u{202d}' or '\u{2066}'..='\u{2069}' => true
+
+  // Where to join or break, and whether to draw an emoji.
+  '\u{200b}'..='\u{200d}' or '\u{2060}' or '\u{feff}' => true
+  '\u{fe0e}' or '\u{fe0f}'              => true
+  else                                  => false
 }
 
 // People write "Rs." for "Rs" and "S/." for "S/", but "$.50" is fifty cents.
