@@ -13,7 +13,7 @@ import ./src/layout { lay_out, offset_keeps_digits }
 import ./src/meaning { digits_in, is_start_of_number, is_written_as }
 import ./src/options { is_range_of, is_step_of, range_of, step_of }
 import ./src/pace { Pace }
-import ./src/paste { read_paste, read_piece, without_spare_zeros }
+import ./src/paste { read_paste, without_spare_zeros }
 import ./src/range { Range }
 import ./src/refusal
 
@@ -355,11 +355,7 @@ spec fn Field.digits_before(self, text: [u8], offset: Int) -> [u8] {
 }
 
 fn reading_for(entry: Entry, text: Str, format: Format) -> Text fails Refusal {
-  if entry.has_unselected_digit() {
-    read_piece(text, format, entry.places)
-  } else {
-    read_paste(text, format, entry.places)
-  }
+  read_paste(text, format, entry.places, entry.has_unselected_digit())
 }
 
 fn Field.paste_symbols(edit self, symbols: Str) fails Refusal {

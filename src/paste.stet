@@ -19,31 +19,39 @@ type Numeral {
 } where runs.size == marks.size + 1
 
 // Returns the symbols of the text's only plausible reading. They keep their zeros, since "000" may
-// be going into the middle of an entry.
-pub fn read_paste(text: Str, format: Format, places: Size) -> Text fails Refusal {
+// be going into the middle of an entry. Beside digits, the text may be a piece of a longer number.
+pub fn read_paste(text: Str, format: Format, places: Size, is_beside_digits: Bool) -> Text
+    fails Refusal {
   numeral = scan(text, format) else fail :not_a_number
-  numeral.read(format, places)
+  numeral.read(format, places, is_beside_digits)
 }
 
-// Reads a paste that's going in beside digits, where it may be a piece of a longer number.
-pub fn read_piece(text: Str, format: Format, places: Size) -> Text fails Refusal {
-  numeral = scan(text, format) else fail :not_a_number
+fn Numeral.read(self, format: Format, places: Size, is_beside_digits: Bool) -> Text fails Refusal {
+  // Nobody's "1.234" or "1,234" is silently taken for a thousand times more or less. The one
+  // exception is this field's own group separator, if the field has no room for three places.
+  claim if @could_be_thousands() and (places >= 3 or @marks[0] != format.group_separator) {
+    fails :ambiguous(_, _)
+  }
+
+  // Nor is it ever taken for a fraction, in any field.
+  claim if @could_be_thousands() and succeeds {
+    result.bytes == @sign.bytes + @runs[0].bytes + @runs[1].bytes
+  }
 
   // Where commas group, "0,500" may be the end of 100,500, and "2,3" the middle of 12,345.
-  if numeral.marks == [format.group_separator] and numeral.as_whole(format) is none {
+  if is_beside_digits and @marks == [format.group_separator] and @as_whole(format) is none {
     fail :not_a_number
   }
 
-  // An Amount has no leading zero or final point, and here it would matter if picking one lost
-  // them.
+  // An Amount has no leading zero or final point, so picking one would move the digits beside it.
   can_be_picked =
-    not numeral.runs[0].starts_with("0") and not numeral.runs[numeral.marks.size].is_empty()
-  numeral.read(format, places) catch refusal {
+    not is_beside_digits or not (@runs[0].starts_with("0") or @runs[@marks.size].is_empty())
+  @read_alone(format, places) catch refusal {
     fail if can_be_picked { refusal } else { Refusal.not_a_number }
   }
 }
 
-fn Numeral.read(self, format: Format, places: Size) -> Text fails Refusal {
+fn Numeral.read_alone(self, format: Format, places: Size) -> Text fails Refusal {
   reading = @only_reading(format, places)
   if @has_prefix_dot {
     fail :ambiguous(amount_of(@sign + @runs.join("")), amount_of(reading))
@@ -61,17 +69,6 @@ fn Numeral.without_last_mark(self) -> Numeral {
 }
 
 fn Numeral.only_reading(self, format: Format, places: Size) -> Text fails Refusal {
-  // Nobody's "1.234" or "1,234" is silently taken for a thousand times more or less. The one
-  // exception is this field's own group separator, if the field has no room for three places.
-  claim if @could_be_thousands() and (places >= 3 or @marks[0] != format.group_separator) {
-    fails :ambiguous(_, _)
-  }
-
-  // Nor is it ever taken for a fraction, in any field.
-  claim if @could_be_thousands() and succeeds {
-    result.bytes == @sign.bytes + @runs[0].bytes + @runs[1].bytes
-  }
-
   match (@as_whole(format), @as_fraction(format)) {
     (none, none) => fail :not_a_number
     (some(only), none) | (none, some(only)) => only
