@@ -1,9 +1,11 @@
 # Notes
 
 ## Open questions
-- **When is a second reading of a paste plausible?** SPEC.md doesn't say. Here, a lone `.` or `,` that could mark either a group or the fraction gives two readings. There's one exception: if the text is grouped just as this field groups it, and the other reading has more places than the field allows, the field's own reading is taken. So a dollar field with two places takes `1,234`, and refuses `1.234`. With three places it refuses both.
+- **When is a second reading of a paste plausible?** SPEC.md doesn't say. Here, a lone `.` or `,` that could mark either a group or the fraction gives two readings. There's one exception: if the text is grouped just as this field groups it, and the other reading has more places than the field allows, the field's own reading is taken. So a dollar field with two places takes `1,234`, and refuses `1.234`. With three places it refuses both. That exception takes a German's `1,500` for 1500. And some pastes are given one reading where a person might see two: `1000,000` is 1000.00, since nobody groups that way, and `₹.500` is 0.50, as `$.50` is. Should any of those ask?
+- **Should a piece of a number paste back in?** `000,000` after a 5 is refused as not a number. It could be taken as more digits, but it can't be offered as a reading, since an Amount has no leading zeros.
 - **Does committing a number outside the range clamp it, or refuse it?** Here it's clamped, and the result says so and holds what was typed.
-- **Should `release` require the time?** Rule 6 needs it: a hold that ends by a plain `release()`, an edit or a commit stops where its last tick left it, unless the caller ticks first. Here the time is optional, so that programs which call `release()` still build.
+- **Should `release` require the time?** Rule 6 needs it: a hold that ends by a plain `release()`, an edit or a commit stops where its last tick left it, unless the caller ticks first. A `step` during a hold also acts on the number as the last tick left it, which matters near a limit. Here the time is optional, so that programs which call `release()` still build.
+- **How far should `Field.new` judge a format?** It accepts the suffix `-`, the prefix `$.` and a control character as a separator, each of which can mislead. And it refuses two separators that are the same even if `group_sizes` is `[]`.
 
 ## Rules that must always hold
 1. When separators move, the same digits stay before my caret.
@@ -37,4 +39,4 @@ Committing and stepping
 - Committing an entry with no digit clears it. Stepping one starts from 0.
 - A step doesn't snap to a multiple of the step. From far outside the range it lands on the nearest limit, whichever button was pressed.
 - After a commit or a step, the caret keeps its distance from the decimal separator.
-- A late tick catches up on all the repeats that were due, and so do `release(now)` and a press of the other button. An edit, a commit, a limit or a plain `release()` ends a hold with no more steps.
+- A late tick catches up on all the repeats that were due, and so do `release(now)` and a press of the other button. An edit, a commit, a limit or a plain `release()` ends a hold with no more steps. A `step` doesn't end one.

@@ -47,9 +47,9 @@ fn main() {
 
 The caret and the anchor are byte offsets into the text, so `view.text[..view.caret]` is what lies before the caret. `value` is none for an entry with no digit, such as a lone minus, and may be out of range until it's committed.
 
-For a held button to go as far on a slow machine as on a fast one, give `press` and `release` the times of the events themselves, and don't tick with a time later than an event that you haven't passed in yet. `release(now)` takes the steps that came due after the last tick. A plain `release()` drops them, which suits a canceled gesture. So do an edit and a commit, so if one comes during a hold, call `tick(now)` before it.
+For a held button to go as far on a slow machine as on a fast one, give `press` and `release` the times of the events themselves, and don't tick with a time later than an event that you haven't passed in yet. `release(now)` takes the steps that came due after the last tick. A plain `release()` drops them, which suits a canceled gesture. So do an edit and a commit, and `step` goes ahead of them, so if one of those comes during a hold, call `tick(now)` before it.
 
-A value is an `Amount`, an exact decimal of any size. `amount.to<Usd>()` and `Amount.of(price)` convert to and from your own Decimal types, and `"{amount}"` and `Amount.read(text)` to and from plain text.
+A value is an `Amount`, an exact decimal of any size. `amount.to<Usd>()` and `Amount.of(price)` convert to and from your own Decimal types, and `"{amount}"` and `Amount.read(text)` to and from plain text. `==` compares the places too, so 1.5 isn't equal to 1.50.
 
 ## Options
 
@@ -64,7 +64,7 @@ A value is an `Amount`, an exact decimal of any size. `amount.to<Usd>()` and `Am
 | `min`, `max`, `step` | none, none, `"1"` | Plain text, such as `"-1000.5"` |
 | `speeds` | Repeats after 0.4 s, and speeds up at 1.5, 3 and 6 s | A list of `Speed { after, interval, steps }` |
 
-`Field.new` fails if the options contradict each other, or would make the number misleading.
+`Field.new` fails if the options contradict each other, or if a separator or an affix looks like more of the number's digits.
 
 ## What's proved
 
@@ -88,11 +88,12 @@ These hold for every call that returns. The *entry* is the number as plain text,
 **Committing and stepping**
 - Committing leaves a number that's in range unchanged. It moves any other to the nearest limit, and says so.
 - `step` moves the number by exactly that many steps, or to the nearest limit if that would be out of range. So does `tick`, with all the steps that have come due.
-- After `press`, any ticks that are no later than the release, and `release(now)`, the number depends on how long the button was held and not on the ticks. It has taken one step and then every repeat that the speeds give, up to a limit. See [proved.stet](proved.stet).
+- After a `press` that starts a hold, any ticks that are no later than the release, and `release(now)`, with no other call between them, the number depends on how long the button was held and not on the ticks. It has taken one step and then every repeat that the speeds give, up to a limit. See [proved.stet](proved.stet).
 
 ## What's only tested
 
 - Which readings any other paste has, and so which are refused as ambiguous. Pastes are compared with a model that writes their digits in each notation, on a grid of short texts with one or two marks and on generated longer ones.
+- That a paste isn't misread for punctuation after it, a dot after its currency or a hidden character, and that a part of the field's text that's cut and pasted back is refused or gives the same number.
 - Where the sign, separators and affixes are written, and which side of the sign or the decimal separator a click lands on.
 - Other keys, such as another script's digits, which refusal is given, and when zeros make way for a digit.
 - How a finished number is tidied, and where the caret goes after a commit or a step.
