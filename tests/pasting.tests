@@ -11,6 +11,18 @@ fn pasted(text: Str, format: Format = dollars, places: Size = 2) -> Amount? {
   field.value()
 }
 
+// Pastes into an empty field, which has to refuse with just these readings and stay as it was.
+fn expect_to_ask(text: Str, whole: Str, fraction: Str, format: Format = dollars, places: Size = 2) {
+  var field = Field.new(Options { format, places })
+  both = Refusal.ambiguous(amount(whole), amount(fraction))
+  expect field.paste(text) fails refusal and refusal == both
+  expect shown(field) == "|"
+}
+
+fn paste_and_pick_whole(edit field: Field, text: Str) {
+  field.paste(text) catch :ambiguous(whole, _) { field.paste_amount(whole) }
+}
+
 test "a paste with one reading is taken, in any format" {
   text = each("1234.5", "1,234.50", "1.234,5", "1 234,50", "1\u{a0}234.5", "1'234.50", "١٬٢٣٤٫٥")
   expect pasted(text, each(formats)) == amount("1234.50")
@@ -55,6 +67,26 @@ test "the field's own grouping wins only over a fraction that it has no places f
   expect pasted("1.500", german) == amount("1500.00")
   expect pasted("1.500") fails :ambiguous(_, _)
   expect pasted("1,2345", chinese, 4) fails :ambiguous(_, _)
+}
+
+test "a number that's missing a group separator isn't taken for a fraction" {
+  expect_to_ask("1000,000", "1000000", "1000.000", places: each(0, 2, 3))
+  expect_to_ask("-2500,500", "-2500500", "-2500.500")
+  expect_to_ask("1234,567", "1234567", "1234.567")
+  expect_to_ask("1,5000", "15000", "1.5000")
+  expect_to_ask("1500.000 €", "1500000", "1500.000", german)
+}
+
+test "the million that a paste may have meant can be picked" {
+  var field = Field.new(Options { format: dollars })
+  paste_and_pick_whole(edit field, "1000,000")
+  expect shown(field) == "$1,000,000|"
+}
+
+test "beside other digits, a number that's missing a group separator has no readings" {
+  var field = typed("5", Options { format: dollars })
+  expect field.paste("1000,000") fails :not_a_number
+  expect shown(field) == "$5|"
 }
 
 test "a comma or a full stop after a paste doesn't settle a doubt" {
