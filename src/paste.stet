@@ -38,6 +38,11 @@ fn Numeral.read(self, format: Format, places: Size, is_beside_digits: Bool) -> T
     result.bytes == @sign.bytes + @runs[0].bytes + @runs[1].bytes
   }
 
+  // However many digits there are, the field's own group separator isn't taken for a point unasked.
+  claim if @could_be_own_thousands(format) and succeeds {
+    result.bytes == @sign.bytes + @runs[0].bytes + @runs[1].bytes
+  }
+
   // Where commas group, "0,500" may be the end of 100,500, and "2,3" the middle of 12,345.
   if is_beside_digits and @marks == [format.group_separator] and @as_whole(format) is none {
     fail :not_a_number
@@ -86,6 +91,14 @@ spec fn Numeral.could_be_thousands(self) -> Bool {
     and 1 <= @runs[0].size <= 3
     and @runs[0][0] != '0'
     and @runs[1].size == 3
+}
+
+// A digit other than 0, then the field's group separator as the only mark, and three or more digits.
+spec fn Numeral.could_be_own_thousands(self, format: Format) -> Bool {
+  @marks.size == 1
+    and @marks[0] == format.group_separator
+    and @runs[1].size >= 3
+    and any digit in @runs[0].bytes { digit != '0' }
 }
 
 // Drops zeros that the field has no places for, so that "1.5000" fits where "1.50" does.

@@ -2,7 +2,8 @@ import big { Integer }
 import numberfield { Amount, Field, Format, Options, Refusal }
 import unicode
 import ./helpers {
-  FormatIndex, amount, chinese, dollars, formats, french, german, odd_formats, shown, typed,
+  FormatIndex, amount, chinese, dollars, formats, french, german, grouped, odd_formats, shown,
+  typed,
 }
 
 fn pasted(text: Str, format: Format = dollars, places: Size = 2) -> Amount? {
@@ -223,6 +224,28 @@ test "what one field shows, another never takes for a different number" (
   }
 
   expect taken == value
+}
+
+test "a whole number that has lost any of its group separators is never taken for another" (
+  number: i32,
+  places: Places,
+  index: FormatIndex,
+  is_lost: [Bool; 4],
+) {
+  format = formats[index]
+  groups = grouped("{Int(number).abs()}", ',', format.group_sizes).split(',').list()
+  var text = if number < 0 { "-{groups[0]}" } else { "{groups[0]}" }
+  for at, group in groups[1..] {
+    text.add(if is_lost[at] { "{group}" } else { "{format.group_separator}{group}" })
+  }
+
+  value = amount("{number}")
+  taken = pasted(text, format, places) catch Refusal(refusal) {
+    expect refusal is :not_a_number or (refusal is :ambiguous(whole, _) and whole == value)
+    return
+  }
+
+  expect (text, taken) == (text, value.with_places(places))
 }
 
 // Cuts the text between two offsets, and pastes it straight back. The paste may be refused, but if
