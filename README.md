@@ -83,6 +83,7 @@ These hold for every call that returns. The *entry* is the number as plain text,
 - Whatever the range is, and wherever the caret is, a digit from 0 to 9, `-` or the decimal separator replaces the selection if that leaves the start of a number that fits the places. So does a paste, once its reading is known.
 - A reading that's picked in place of the whole entry becomes the value, with its sign, or is refused. It's taken if it has no more places than the field. The same goes for `set_value`.
 - One to three digits that don't start with 0, a `.` or `,`, and three more digits are never read as a fraction unasked. They're refused as ambiguous, unless the mark is the field's group separator and the field has fewer than three places. Splitting a paste into those parts, and the two readings that are shown, are only tested.
+- If a paste's only mark is the field's group separator, with more than zeros before it and three or more digits after it, it's never read as a fraction unasked. Where that mark is `.` or `,` and no digits stay in the entry, it's either read as a whole number, or refused with that number and the fraction, both with its sign. Here too, splitting the paste into those parts is only tested.
 - A refused key, paste or `set_value` changes nothing.
 
 **Committing and stepping**
@@ -93,7 +94,7 @@ These hold for every call that returns. The *entry* is the number as plain text,
 ## What's only tested
 
 - Which readings any other paste has, and so which are refused as ambiguous. Pastes are compared with a model that writes their digits in each notation, on a grid of short texts with one or two marks and on generated longer ones.
-- That a paste isn't misread for punctuation after it, a dot after its currency or a hidden character, and that a part of the field's text that's cut and pasted back is refused or gives the same number.
+- That a paste isn't misread for a missing group separator, punctuation after it, a dot after its currency or a hidden character, and that a part of the field's text that's cut and pasted back is refused or gives the same number.
 - Where the sign, separators and affixes are written, and which side of the sign or the decimal separator a click lands on.
 - Other keys, such as another script's digits, which refusal is given, and when zeros make way for a digit.
 - How a finished number is tidied, and where the caret goes after a commit or a step.

@@ -16,7 +16,7 @@ type Numeral {
 
   // It starts with a dot that may only end an abbreviation, as in "Rs.500".
   has_prefix_dot: Bool,
-} where runs.size == marks.size + 1
+} where runs.size == marks.size + 1 and (not has_prefix_dot or runs[0].is_empty())
 
 // Returns the symbols of the text's only plausible reading. They keep their zeros, since "000" may
 // be going into the middle of an entry. Beside digits, the text may be a piece of a longer number.
@@ -43,6 +43,16 @@ fn Numeral.read(self, format: Format, places: Size, is_beside_digits: Bool) -> T
     result.bytes == @sign.bytes + @runs[0].bytes + @runs[1].bytes
   }
 
+  // If that refuses a paste by itself, both readings are offered, each with the paste's sign.
+  claim if @could_be_own_thousands(format) and @marks[0] is '.' | ',' and not is_beside_digits {
+    all_digits = @sign.bytes + @runs[0].bytes + @runs[1].bytes
+    with_point = @sign.bytes + @runs[0].bytes + ['.'] + @runs[1].bytes
+    succeeds
+      or (fails :ambiguous(whole, fraction)
+        and is_amount_in(whole, all_digits)
+        and is_amount_in(fraction, with_point))
+  }
+
   // Where commas group, "0,500" may be the end of 100,500, and "2,3" the middle of 12,345.
   if is_beside_digits and @marks == [format.group_separator] and @as_whole(format) is none {
     fail :not_a_number
@@ -58,9 +68,7 @@ fn Numeral.read(self, format: Format, places: Size, is_beside_digits: Bool) -> T
 
 fn Numeral.read_alone(self, format: Format, places: Size) -> Text fails Refusal {
   reading = @only_reading(format, places)
-  if @has_prefix_dot {
-    fail :ambiguous(amount_of(@sign + @runs.join("")), amount_of(reading))
-  }
+  if @has_prefix_dot { fail @doubt_about(reading) }
 
   // A point with no digit after it may be a full stop or a list's comma, so it settles no doubt.
   if reading.ends_with(".") { _ = @without_last_mark().only_reading(format, places) }
@@ -76,12 +84,21 @@ fn Numeral.without_last_mark(self) -> Numeral {
 fn Numeral.only_reading(self, format: Format, places: Size) -> Text fails Refusal {
   match (@as_whole(format), @as_fraction(format)) {
     (none, none) => fail :not_a_number
-    (some(only), none) | (none, some(only)) => only
+    (some(whole), none) => whole
+    (none, some(fraction)) => {
+      if @could_be_misgrouped(format) { fail @doubt_about(fraction) }
+      fraction
+    }
     (some(whole), some(fraction)) => {
       if @is_plainly_whole(format, places) { return whole }
-      fail :ambiguous(amount_of(whole), amount_of(fraction))
+      fail @doubt_about(fraction)
     }
   }
+}
+
+// Offers all of the digits as a whole number, and then the fraction.
+fn Numeral.doubt_about(self, fraction: Str) -> Refusal {
+  :ambiguous(amount_of(@sign + @runs.join("")), amount_of(fraction))
 }
 
 // One to three digits that don't start with 0, a point or a comma, and then three digits.
@@ -93,12 +110,17 @@ spec fn Numeral.could_be_thousands(self) -> Bool {
     and @runs[1].size == 3
 }
 
-// A digit other than 0, then the field's group separator as the only mark, and three or more digits.
+// The only mark is the field's group separator. More than zeros come before it, and three or more
+// digits after it.
 spec fn Numeral.could_be_own_thousands(self, format: Format) -> Bool {
   @marks.size == 1
     and @marks[0] == format.group_separator
     and @runs[1].size >= 3
     and any digit in @runs[0].bytes { digit != '0' }
+}
+
+spec fn is_amount_in(amount: Amount, text: [u8]) -> Bool {
+  amount.units.value() == units_in(text) and amount.places == places_in(text)
 }
 
 // Drops zeros that the field has no places for, so that "1.5000" fits where "1.50" does.
@@ -188,6 +210,13 @@ fn Numeral.as_fraction(self, format: Format) -> Text? {
 // "1,234" isn't plausibly a fraction in a field that writes 1234 just so, and has only two places.
 fn Numeral.is_plainly_whole(self, format: Format, places: Size) -> Bool {
   is_own_grouping(@runs, @marks, format) and @runs[@marks.size].size > places
+}
+
+// Where commas group, "1000,000" may be a million that lacks a comma. "0,500" can only be a half.
+fn Numeral.could_be_misgrouped(self, format: Format) -> Bool {
+  @marks == [format.group_separator]
+    and @runs[1].size >= 3
+    and @runs[0].bytes.any(digit => digit != '0')
 }
 
 fn is_whole_part(groups: [Text], separators: [Char], format: Format) -> Bool {

@@ -12,6 +12,12 @@ fn pasted(text: Str, format: Format = dollars, places: Size = 2) -> Amount? {
   field.value()
 }
 
+fn shown_after(text: Str, format: Format = dollars) -> Text {
+  var field = Field.new(Options { format })
+  field.paste(text)
+  shown(field)
+}
+
 // Pastes into an empty field, which has to refuse with just these readings and stay as it was.
 fn expect_to_ask(text: Str, whole: Str, fraction: Str, format: Format = dollars, places: Size = 2) {
   var field = Field.new(Options { format, places })
@@ -76,6 +82,19 @@ test "a number that's missing a group separator isn't taken for a fraction" {
   expect_to_ask("1234,567", "1234567", "1234.567")
   expect_to_ask("1,5000", "15000", "1.5000")
   expect_to_ask("1500.000 €", "1500000", "1500.000", german)
+}
+
+test "a paste that's short of that doubt is taken, though its writer may have meant another number" {
+  (text, taken) = each(
+    ("1,500", "$1,500|"),
+    ("1000,50", "$1,000.50|"),
+    ("0,500", "$0.50|"),
+    ("1000.000", "$1,000.00|"),
+    ("1 000,000", "$1,000.00|"),
+  )
+
+  expect shown_after(text) == taken
+  expect shown_after("1500,000", german) == "1.500,00| €"
 }
 
 test "the million that a paste may have meant can be picked" {

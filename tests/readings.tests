@@ -54,6 +54,14 @@ pub fn model_paste(sign: Str, unsigned: Str, format: Format, places: Size) -> Te
     }
   }
 
+  // The field's own group separator is never taken for a point unasked, if three or more digits
+  // follow it and it doesn't just follow zeros.
+  if taken != digits(text) and text.split_text("{format.group_separator}").list() is [head, tail] {
+    if head + tail == digits(text) and tail.size >= 3 and head != "0".repeat(head.size) {
+      fail :ambiguous(amount(sign + head + tail), amount("{sign}{head}.{tail}"))
+    }
+  }
+
   // The last mark may be punctuation, so any doubt about the text before it remains.
   if taken.ends_with(".") {
     chars = text.char_list()
