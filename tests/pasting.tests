@@ -124,6 +124,24 @@ test "a dot right after an abbreviated prefix may be the abbreviation's" {
   expect pasted("$.50") == amount("0.50")
 }
 
+test "a dot right after a currency's sign is in doubt too" {
+  rupees = Format { prefix: "₹", group_sizes: [3, 2] }
+  expect_to_ask("₹.500", "500", "0.500", rupees)
+  expect_to_ask("-₹.50", "-50", "-0.50", rupees)
+  expect_to_ask("$.50", "50", "0.50")
+
+  var field = Field.new(Options { format: rupees })
+  paste_and_pick_whole(edit field, "₹.500")
+  expect shown(field) == "₹500|"
+}
+
+test "no other dot near a prefix is in doubt" {
+  expect shown_after(each(".50", "$ .50")) == "$.50|"
+  expect shown_after("$0.50") == "$0.50|"
+  expect pasted("Rs.500", Format { prefix: "Rs." }) == amount("500.00")
+  expect pasted(".50", Format { prefix: each("", " ", "\u{200e}") }) == amount("0.50")
+}
+
 test "the range neither settles a doubt nor blocks a paste" {
   var field = Field.new(Options { places: 3, max: "10" })
   expect field.paste("1,234") fails :ambiguous(_, _)
