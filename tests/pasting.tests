@@ -327,7 +327,7 @@ test "any part of a field's text that's cut and pasted back leaves the same numb
 
 test "a price is never misread for the way that its currency is abbreviated" {
   endings = ["", " ", ".", ". "]
-  name = each("Rs", "kr", "CHF", "руб", "रु", "S/")
+  name = each("Rs", "kr", "CHF", "руб", "रु", "S/", "₹", "$", "€", "₨", "﷼")
   (written, own) = (each(endings), each(endings))
   for number in ["5", "-50", "500", "1500", "1,500", "0.5", "-12.50"] {
     value = amount(number.replace(",", "")).with_places(2)
@@ -341,6 +341,21 @@ test "a price is never misread for the way that its currency is abbreviated" {
 
     expect (text, taken) == (text, value)
   }
+}
+
+test "whatever the prefix is made of, a dot right after it gives both readings" (
+  symbol: Char,
+  number: i32,
+  places: Places,
+) {
+  // A prefix that shows nothing is no prefix.
+  if symbol.is_space() or unicode.is_default_ignorable(symbol) { return }
+  format = Format { prefix: "{symbol}{each("", " ", "$")}" }
+  _ = Field.new(Options { format }) catch :bad_format(_) { return }
+
+  (sign, digits) = (if number < 0 { "-" } else { "" }, "{Int(number).abs()}")
+  text = "{sign}{format.prefix.trim_suffix(" ")}.{digits}"
+  expect_to_ask(text, "{number}", "{sign}0.{digits}", format, places)
 }
 
 test "the only hidden characters that a paste drops are those that leave a number as it looks" {
