@@ -1,7 +1,7 @@
 # Notes
 
 ## Open questions
-- **When is a second reading of a paste plausible?** SPEC.md doesn't say. Here, a lone `.` or `,` that could mark either a group or the fraction gives two readings. There's one exception: if the text is grouped just as this field groups it, and the other reading has more places than the field allows, the field's own reading is taken. So a dollar field with two places takes `1,234`, and refuses `1.234`. With three places it refuses both. That exception takes a German's `1,500` for 1500. And `₹.500` is 0.50, as `$.50` is. Should either ask?
+- **When is a second reading of a paste plausible?** SPEC.md doesn't say. Here, a lone `.` or `,` that could mark either a group or the fraction gives two readings. There's one exception: if the text is grouped just as this field groups it, and the other reading has more places than the field allows, the field's own reading is taken. So a dollar field with two places takes `1,234`, and refuses `1.234`. With three places it refuses both. That exception takes a German's `1,500` for 1500. Should it ask?
 - **Should a piece of a number paste back in?** `000,000` after a 5 is refused as not a number. It could be taken as more digits, but it can't be offered as a reading, since an Amount has no leading zeros.
 - **Does committing a number outside the range clamp it, or refuse it?** Here it's clamped, and the result says so and holds what was typed.
 - **Should `release` require the time?** Rule 6 needs it: a hold that ends by a plain `release()`, an edit or a commit stops where its last tick left it, unless the caller ticks first. A `step` during a hold also acts on the number as the last tick left it, which matters near a limit. Here the time is optional, so that programs which call `release()` still build.
@@ -33,7 +33,7 @@ Pasting
 - A separator at the very end of a paste may be punctuation, so it settles no doubt: `1.234,` is as ambiguous as `1.234`.
 - A paste may have a leading sign and the field's own affixes. Other currencies, exponents, parentheses, and tabs or line breaks between digits are refused.
 - Direction marks and zero-width spaces in a paste are ignored. A hidden character that may change the number, such as a soft hyphen or a right-to-left override, is refused.
-- A dot right after a prefix that has a letter may end an abbreviation. So where the prefix is `Rs`, `Rs.500` is never taken for a half unasked, though `Rs .50` and `$.50` are.
+- A dot right after the field's prefix may belong to it, unless the prefix itself ends in a dot. So `Rs.500`, `₹.500` and `$.50` are never taken for a half unasked, though `$ .50` and `.50` are. A prefix of only spaces or direction marks counts as none.
 - Zeros beyond the field's places are dropped, and any other digit there is refused.
 
 Committing and stepping

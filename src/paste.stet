@@ -14,7 +14,7 @@ type Numeral {
   runs: List<Text>,
   marks: List<Char>,
 
-  // It starts with a dot that may only end an abbreviation, as in "Rs.500".
+  // It starts with a dot that may belong to the prefix, as in "Rs.500".
   has_prefix_dot: Bool,
 } where runs.size == marks.size + 1 and (not has_prefix_dot or runs[0].is_empty())
 
@@ -184,10 +184,8 @@ table is_hint(c: Char) -> Bool {
   else                                  => false
 }
 
-// People write "Rs." for "Rs" and "S/." for "S/", but "$.50" is fifty cents.
-fn could_take_dot(prefix: Str) -> Bool {
-  prefix.char_list().any(unicode.is_letter) and not prefix.ends_with(".")
-}
+// People write "Rs." for "Rs" and "₹." for "₹", but add no dot to a prefix that ends in one.
+fn could_take_dot(prefix: Str) -> Bool { not prefix.is_empty() and not prefix.ends_with(".") }
 
 // Reads every mark as a group separator.
 fn Numeral.as_whole(self, format: Format) -> Text? {

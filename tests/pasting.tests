@@ -121,7 +121,6 @@ test "a dot right after an abbreviated prefix may be the abbreviation's" {
   expect pasted(text, Format { prefix }) fails :ambiguous(_, _)
   expect pasted("Rs .50", Format { prefix: "Rs " }) == amount("0.50")
   expect pasted("Rs..50", Format { prefix: "Rs." }) == amount("0.50")
-  expect pasted("$.50") == amount("0.50")
 }
 
 test "a dot right after a currency's sign is in doubt too" {

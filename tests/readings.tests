@@ -108,6 +108,17 @@ fn expected(sign: Str, unsigned: Str, format: Format, places: Size) -> Outcome {
   :taken(amount("{whole}.{(fraction else "").pad_end(places, '0')}"))
 }
 
+// A dot that touches the prefix may be the prefix's own, unless that already ends in one.
+fn expected_after_prefix(sign: Str, unsigned: Str, format: Format, places: Size) -> Outcome {
+  is_touching =
+    unsigned.starts_with(".") and format.prefix.bytes.last() is some(last) and last is not ' ' | '.'
+  if is_touching and readings(with_plain_spaces(unsigned).trim(), format) is [fraction] {
+    return :refused(:ambiguous(amount(sign + digits(unsigned)), amount(sign + fraction)))
+  }
+
+  expected(sign, unsigned, format, places)
+}
+
 fn expect_as_modeled(text: Str, format: Format, places: Size) {
   // The text is on both sides so that a failure shows it.
   expect (text, actual(text, format, places)) == (text, expected("", text, format, places))
@@ -199,6 +210,11 @@ test "a longer paste, with a sign, affixes and any script, is read as the model 
   (sign, written_sign) = pick([("", ""), ("-", "-"), ("", "+"), ("-", "−")], choices.2)
   body = in_script(numeral.unsigned(), pick(['0', '٠', '０', '०'], choices.3))
   text = written_sign + if has_affixes { format.prefix + body + format.suffix } else { body }
-  expect (text, actual(text, format, places))
-    == (text, expected(sign, numeral.unsigned(), format, places))
+  outcome = if has_affixes {
+    expected_after_prefix(sign, numeral.unsigned(), format, places)
+  } else {
+    expected(sign, numeral.unsigned(), format, places)
+  }
+
+  expect (text, actual(text, format, places)) == (text, outcome)
 }
