@@ -66,6 +66,21 @@ A value is an `Amount`, an exact decimal of any size. `amount.to<Usd>()` and `Am
 
 `Field.new` fails if the options contradict each other, or if a separator or an affix looks like more of the number's digits.
 
+## Pastes that are taken without asking
+
+No rule can know what every writer meant. These pastes are taken, though a person might have meant something else. Unless a row says otherwise, the field is empty, and has the prefix `$`, commas in threes and two places.
+
+| The paste | Example | Taken as | Might have meant |
+|-|-|-|-|
+| Is grouped as the field groups, and as a fraction would have more places than the field | `1,500` | 1500 | A German's 1.5 |
+| Has the field's group separator as its only mark, with one or two digits after it | `1000,50` | 1000.50 | 100050 |
+| Has only zeros before that mark | `0,500` | 0.50 | The end of 100,500 |
+| Has one mark that isn't the field's group separator, where no known grouping would put it | `1000.000`, or `1500,000` where dots or spaces group | 1000, 1500 | A million, or a million and a half |
+| Has two kinds of mark, so that the last is read as the point | `1 000,000` | 1000 | A million |
+| Starts with a dot that isn't right after the prefix, or is in a field with no prefix | `.50`, `$ .50`, `$-.50` | 0.50, or -0.50 | 50, or -50 |
+| Starts with a prefix that itself ends in a dot | `Rs.500` where the prefix is `Rs.` | 500 | 0.500 |
+| Is a list that looks like one grouped number | `100 200`, `100,200,300` | 100200, 100200300 | Several numbers |
+
 ## What's proved
 
 These hold for every call that returns. The *entry* is the number as plain text, with no group separators or affixes.

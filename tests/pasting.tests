@@ -97,6 +97,13 @@ test "a paste that's short of that doubt is taken, though its writer may have me
   expect shown_after("1500,000", german) == "1.500,00| €"
 }
 
+test "the README's other examples of pastes that don't ask are taken as it says" {
+  expect pasted("1500,000", french) == amount("1500.00")
+  expect pasted("$-.50") == amount("-0.50")
+  expect pasted("100 200") == amount("100200.00")
+  expect pasted("100,200,300") == amount("100200300.00")
+}
+
 test "the million that a paste may have meant can be picked" {
   var field = Field.new(Options { format: dollars })
   paste_and_pick_whole(edit field, "1000,000")
