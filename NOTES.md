@@ -1,7 +1,7 @@
 # Notes
 
 ## Open questions
-- **Should `$.50` offer its readings beside digits?** It does, as `Rs.50` does, but a picked reading goes in with its own zeros: after a 5, picking 0.50 gives 50.50 and not 5.50, and picking 5 for `$.05` loses the zero. It could be refused there with no readings, as `01,234` is.
+- **Is a run that ends with the text it began with a change?** Selecting `12` and typing `12` counts as one, since each key altered the text. So it drops what could have been redone, and its undo brings back only the selection. It could be forgotten instead, so that undo goes straight to the change before it.
 
 ## Rules that must always hold
 1. When separators move, the same digits stay before my caret.
@@ -11,6 +11,9 @@
 5. After I commit or step, the number is in range, and committing never changes one that already was.
 6. A step moves my number by exactly the step. A held button goes as far on a slow machine as on a fast one, if it's let go with its time, and there's no other call during the hold but ticks.
 7. A key or a paste that's refused leaves my entry as it was.
+8. Undo shows exactly what I saw before the change, and redo exactly what I saw before the undo, with the same caret, selection and value.
+9. After a load, no undo, redo or revert brings back anything from before it.
+10. If nothing but ticks came during a hold, one undo takes back all of it, on a slow machine as on a fast one.
 
 ## Other rules
 Options
@@ -29,7 +32,7 @@ Pasting
 - A lone `.` or `,` that could mark either a group or the fraction gives two readings, unless the text is grouped just as this field groups it and the fraction has more places than the field allows. So a dollar field with two places takes `1,500` and refuses `1.500`, and with three places it refuses both.
 - A paste that starts with the field's group separator, such as `,500`, is refused, since it may be the end of a longer number.
 - If a paste's only mark is the field's group separator, with three or more digits after it, it's never taken for a fraction unasked. Where it could be one, `1000,000` is refused with 1000000 and 1000.000, whatever the places are. The exception has only zeros before the mark: `0,500` by itself is only ever a fraction.
-- Beside digits that stay in the entry, a paste may be a piece of a longer number. There it's refused as not a number if its only mark is the field's group separator and it isn't a whole number's grouping, as with `000,000`, `2,3` or `1000,000`. An ambiguous one that starts with 0 or ends in a separator is refused with no readings, since picking one would lose that.
+- Beside digits that stay in the entry, a paste may be a piece of a longer number. There it's refused as not a number if its only mark is the field's group separator and it isn't a whole number's grouping, as with `000,000`, `2,3` or `1000,000`. An ambiguous one that starts with 0 or with a dot right after the prefix, or ends in a separator, is refused as not a number, with no readings, since picking one would lose or add a zero or a point.
 - A separator at the very end of a paste may be punctuation, so it settles no doubt: `1.234,` is as ambiguous as `1.234`.
 - A paste may have a leading sign and the field's own affixes. Other currencies, exponents, parentheses, and tabs or line breaks between digits are refused.
 - Direction marks and zero-width spaces in a paste are ignored. A hidden character that may change the number, such as a soft hyphen or a right-to-left override, is refused.
@@ -40,4 +43,15 @@ Committing and stepping
 - Committing an entry with no digit clears it. Stepping one starts from 0.
 - A step doesn't snap to a multiple of the step. From far outside the range it lands on the nearest limit, whichever button was pressed.
 - After a commit or a step, the caret keeps its distance from the decimal separator.
-- A late tick catches up on all the repeats that were due, and so do `release(now)` and a press of the other button. An edit, a commit, a limit or a plain `release()` ends a hold with no more steps. A `step` doesn't end one.
+- A late tick catches up on all the repeats that were due, and so do `release(now)` and a press of the other button. An edit, a commit, a limit or a plain `release()` ends a hold with no more steps, and so does an undo, a redo or a revert that has something to do. A `step` doesn't end one.
+
+Undo, redo and revert
+- Only what alters the text is a change. A key, deletion, paste or step that leaves the text as it was isn't one, even if it moves the caret, so it neither starts nor ends a run, and leaves redo as it was.
+- A run of typed keys is one change, and so is a run of deletions in either direction. Each paste, picked reading, call to `step` and revert is a change of its own.
+- A held button is one change. If the other button is pressed, the steps that were due belong to the first hold, and a new change begins.
+- A commit is a change only if it clamps. One that tidies or clears the entry leaves redo as it was.
+- A run, or a hold's change, ends at a change of another kind, a commit, an undo or a redo, or when I move the caret or the selection somewhere else. Nothing else breaks it. If the button is still held after a `step` or a move, its later repeats are a new change.
+- The latest 100 changes are kept. A redo counts as the change made anew, so undoing it shows what I saw just before the redo. Any other change drops what could have been redone.
+- Revert brings back the text that the last commit or load left, or an empty field if there has been neither, with the caret at its end and nothing selected. Steps, undo and redo don't alter what it goes back to. If the text is already the same, it has nothing to do.
+- A load is `set_value` or `clear`. It forgets all that could be undone or redone, even if the number is the same, unless it's refused.
+- An undo, a redo or a revert that has nothing to do changes nothing, so a run or a hold goes on. None of them commits.
