@@ -53,14 +53,18 @@ fn Numeral.read(self, format: Format, places: Size, is_beside_digits: Bool) -> T
         and is_amount_in(fraction, with_point))
   }
 
+  // Beside digits, a dot that may belong to the prefix is neither taken nor asked about.
+  claim if @has_prefix_dot and is_beside_digits { fails :not_a_number }
+
   // Where commas group, "0,500" may be the end of 100,500, and "2,3" the middle of 12,345.
   if is_beside_digits and @marks == [format.group_separator] and @as_whole(format) is none {
     fail :not_a_number
   }
 
-  // An Amount has no leading zero or final point, so picking one would move the digits beside it.
-  can_be_picked =
-    not is_beside_digits or not (@runs[0].starts_with("0") or @runs[@marks.size].is_empty())
+  // An Amount has no spare leading zero and no point at either end, so picking one would move the
+  // digits beside it.
+  would_be_reshaped = @runs[0].starts_with("0") or @has_prefix_dot or @runs[@marks.size].is_empty()
+  can_be_picked = not (is_beside_digits and would_be_reshaped)
   @read_alone(format, places) catch refusal {
     fail if can_be_picked { refusal } else { Refusal.not_a_number }
   }

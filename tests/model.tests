@@ -5,7 +5,7 @@ import numberfield {
   Amount, Commit, Direction, Field, Format, Motion, Options, Refusal, Speed, View,
 }
 import ./helpers { FormatIndex, amount, formats, grouped, odd_formats }
-import ./readings { Numeral, model_paste, model_piece }
+import ./readings { Numeral, doubt_after_prefix, model_paste, model_piece }
 
 type Digit = Int where 0 <= it <= 9
 type Offset = Int where -1 <= it <= 20
@@ -20,6 +20,7 @@ type Event =
   | point
   | paste_digits(u32)
   | paste(Bool, Numeral)
+  | paste_after_prefix(u8)
   | paste_amount(i16, Places)
   | set_value(i32, Places)
   | clear
@@ -121,6 +122,18 @@ fn Model.insert(edit self, keys: Str) fails Refusal {
 
   (@plain, @timer) = (text, none)
   @place(before.size)
+}
+
+fn Model.keeps_a_digit(self) -> Bool {
+  not digits(@plain[..min(@anchor, @caret)] + @plain[max(@anchor, @caret)..]).is_empty()
+}
+
+fn Model.paste(edit self, sign: Str, text: Str) fails Refusal {
+  if @keeps_a_digit() {
+    @insert(model_piece(sign, text, @setup.format, @setup.places))
+  } else {
+    @insert(model_paste(sign, text, @setup.format, @setup.places))
+  }
 }
 
 fn Model.neighbor(self, motion: Motion) -> Int {
@@ -232,14 +245,13 @@ fn Model.apply(edit self, event: Event) fails Refusal {
       @insert(".")
     }
     :paste_digits(number) => @insert("{number}")
-    :paste(is_negative, numeral) => {
-      (sign, text) = (sign_of(is_negative), numeral.unsigned())
-      kept = @plain[..min(@anchor, @caret)] + @plain[max(@anchor, @caret)..]
-      if digits(kept).is_empty() {
-        @insert(model_paste(sign, text, @setup.format, @setup.places))
-      } else {
-        @insert(model_piece(sign, text, @setup.format, @setup.places))
+    :paste(is_negative, numeral) => @paste(sign_of(is_negative), numeral.unsigned())
+    :paste_after_prefix(number) => {
+      if doubt_after_prefix("", ".{number}", @setup.format) is some(doubt) {
+        fail if @keeps_a_digit() { Refusal.not_a_number } else { doubt }
       }
+
+      @paste("", ".{number}")
     }
     :paste_amount(units, places) => {
       text = plain_text(Integer.from_int(units), places)
@@ -292,6 +304,7 @@ fn apply(edit field: Field, model: Model, event: Event) fails Refusal {
     :point => field.type_key(model.setup.format.decimal_separator)
     :paste_digits(number) => field.paste("{number}")
     :paste(is_negative, numeral) => field.paste(sign_of(is_negative) + numeral.unsigned())
+    :paste_after_prefix(number) => field.paste("{model.setup.format.prefix}.{number}")
     :paste_amount(units, places) =>
       field.paste_amount(Amount { units: Integer.from_int(units), places })
     :set_value(units, places) => field.set_value(Amount { units: Integer.from_int(units), places })

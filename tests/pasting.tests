@@ -246,6 +246,28 @@ test "beside other digits, no reading is offered that would lose a zero or the p
   expect field.paste("1,234.") fails :not_a_number
 }
 
+test "beside other digits, a dot right after the prefix has no readings" {
+  var field = typed("5", Options { format: dollars })
+  field.move(each(:start, :end))
+  before = field.view()
+  expect field.paste(each("$.50", "$.05", "-$.50", " $.5000")) fails :not_a_number
+  expect field.view() == before
+}
+
+test "a dot right after the prefix still asks if no digit stays in the entry" {
+  var field = typed("-5.25", Options { format: dollars })
+  field.select(each(0, 1), field.view().text.size)
+  both = Refusal.ambiguous(amount("50"), amount("0.50"))
+  expect field.paste("$.50") fails refusal and refusal == both
+}
+
+test "beside other digits, any other dot near the prefix is still the point" {
+  (prefix, text) = each(("$", ".50"), ("$", "$ .50"), ("Rs.", "Rs..50"))
+  var field = typed("5", Options { format: Format { prefix } })
+  field.paste(text)
+  expect shown(field) == "{prefix}5.50|"
+}
+
 type Places = Int where 0 <= it <= 4
 
 test "what one field shows, another never takes for a different number" (
@@ -362,6 +384,10 @@ test "whatever the prefix is made of, a dot right after it gives both readings" 
   (sign, digits) = (if number < 0 { "-" } else { "" }, "{Int(number).abs()}")
   text = "{sign}{format.prefix.trim_suffix(" ")}.{digits}"
   expect_to_ask(text, "{number}", "{sign}0.{digits}", format, places)
+
+  // Beside a digit, it gives neither.
+  var field = typed("5", Options { format, places })
+  expect field.paste(text) fails :not_a_number
 }
 
 test "the only hidden characters that a paste drops are those that leave a number as it looks" {

@@ -109,13 +109,18 @@ fn expected(sign: Str, unsigned: Str, format: Format, places: Size) -> Outcome {
 }
 
 // A dot that touches the prefix may be the prefix's own, unless that already ends in one.
-fn expected_after_prefix(sign: Str, unsigned: Str, format: Format, places: Size) -> Outcome {
+pub fn doubt_after_prefix(sign: Str, unsigned: Str, format: Format) -> Refusal? {
   is_touching =
     unsigned.starts_with(".") and format.prefix.bytes.last() is some(last) and last is not ' ' | '.'
   if is_touching and readings(with_plain_spaces(unsigned).trim(), format) is [fraction] {
-    return :refused(:ambiguous(amount(sign + digits(unsigned)), amount(sign + fraction)))
+    return :ambiguous(amount(sign + digits(unsigned)), amount(sign + fraction))
   }
 
+  none
+}
+
+fn expected_after_prefix(sign: Str, unsigned: Str, format: Format, places: Size) -> Outcome {
+  if doubt_after_prefix(sign, unsigned, format) is some(doubt) { return :refused(doubt) }
   expected(sign, unsigned, format, places)
 }
 
