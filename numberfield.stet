@@ -9,6 +9,7 @@ import big { Integer }
 import ./src/amount
 import ./src/entry { Entry }
 import ./src/format { is_minus }
+import ./src/history { Cause, History }
 import ./src/layout { lay_out, offset_keeps_digits }
 import ./src/meaning { digits_in, is_start_of_number, is_written_as }
 import ./src/options { is_range_of, is_step_of, range_of, step_of }
@@ -34,13 +35,14 @@ pub type Field {
   internal readonly pace: Pace,
   internal readonly entry: Entry,
   internal readonly hold: Hold? = none,
+  internal readonly history: History,
 }
   claim @format.adds_no_digits() and not is_minus(@format.decimal_separator)
   claim @step_units.value() > 0
 
   // The range, the step, the format, the places and the speeds stay as the options gave them.
   claim every method {
-    identical(self, Field { ..old self, entry: @entry, hold: @hold })
+    identical(self, Field { ..old self, entry: @entry, hold: @hold, history: @history })
       and @entry.places == old @entry.places
   }
 
@@ -82,6 +84,7 @@ pub fn Field.new(options: Options = Options {}) -> Field fails OptionsError {
     step_units: step_of(options),
     pace: Pace.from_speeds(options.speeds) else fail :bad_speeds,
     entry: Entry.new(options.places),
+    history: History.new(),
   }
 }
 
@@ -125,7 +128,9 @@ pub fn Field.type_key(edit self, key: Char) fails Refusal {
   claim if fails { identical(self, old self) }
 
   symbol = @format.symbol_for(key) else fail :unexpected_key(key)
+  earlier = @entry
   @entry.type_symbol(symbol)
+  @history.record(earlier, @entry, :key)
   @hold = none
 }
 
@@ -175,7 +180,9 @@ pub fn Field.delete(edit self, motion: Motion) {
   claim @entry.symbols.bytes == before.symbols.bytes[..start] + before.symbols.bytes[end..]
   claim @entry.anchor == start and @entry.caret == start
 
+  earlier = @entry
   @entry.delete(motion)
+  @history.record(earlier, @entry, :deletion)
   @hold = none
 }
 
@@ -192,7 +199,9 @@ pub fn Field.move(edit self, motion: Motion, is_selecting: Bool = false) {
     else => before.reach(motion)
   }
 
+  selection = @selection()
   @entry.move(motion, is_selecting)
+  @end_run_if_moved(selection)
 }
 
 // Selects between two byte offsets into the view's text. For a click, pass the same one twice. Any
@@ -205,7 +214,9 @@ pub fn Field.select(edit self, anchor: Int, caret: Int) {
   }
 
   shown = lay_out(@entry, @format)
+  selection = @selection()
   @entry.select(shown.symbols_before(anchor), shown.symbols_before(caret))
+  @end_run_if_moved(selection)
   proof offset_keeps_digits(shown, @entry.symbols, anchor, @entry.anchor)
   proof offset_keeps_digits(shown, @entry.symbols, caret, @entry.caret)
 }
@@ -214,17 +225,21 @@ pub fn Field.select_all(edit self) {
   claim @entry.symbols == old @entry.symbols
   claim @entry.anchor == 0 and @entry.caret == @entry.symbols.size
 
+  selection = @selection()
   @entry.select(0, @entry.symbols.size)
+  @end_run_if_moved(selection)
 }
 
+// Empties the field for another record, so it forgets all that could be undone.
 pub fn Field.clear(edit self) {
   claim @entry.symbols.is_empty()
 
   @entry = Entry.new(@entry.places)
-  @hold = none
+  @finish_load()
 }
 
-// Shows a number, such as a saved one. Like typing, this doesn't apply the range.
+// Shows another record's number, and forgets all that could be undone. Like typing, this doesn't
+// apply the range.
 pub fn Field.set_value(edit self, value: Amount) fails Refusal {
   claim if succeeds { @value() is some(shown) and shown.is_same_number(value) }
   claim if fails { value.places > @entry.places and identical(self, old self) }
@@ -232,7 +247,7 @@ pub fn Field.set_value(edit self, value: Amount) fails Refusal {
   scaled = value.with_places(@entry.places) else fail :too_many_places
   @show(scaled.units)
   @move(:end)
-  @hold = none
+  @finish_load()
 }
 
 // Finishes the entry, as on Enter or when focus leaves. The number is tidied and brought into
@@ -251,15 +266,22 @@ pub fn Field.commit(edit self) -> Commit {
     :clamped(value, typed) => @entry.spells(value) and before.spells(typed)
   }
 
+  @hold = none
+  @history.end_run()
   typed = @value() else {
-    @clear()
+    @entry = Entry.new(@entry.places)
     return :empty
   }
 
+  // Tidying isn't a change that can be undone, but clamping is.
   value = Amount { ..typed, units: @range.nearest(typed.units) }
-  @show(value.units)
-  @hold = none
-  if value.units.compare(typed.units) == 0 { :accepted(value) } else { :clamped(value, typed) }
+  if value.units.compare(typed.units) == 0 {
+    @show(value.units)
+    :accepted(value)
+  } else {
+    @change_to(value.units, :single)
+    :clamped(value, typed)
+  }
 }
 
 // Moves the number by exactly `count` steps, and then brings it into range. An entry with no digit
@@ -268,7 +290,7 @@ pub fn Field.step(edit self, direction: Direction, count: Size = 1) {
   claim @entry.has_number()
   claim (old @range).is_nearest(@entry.units(), (old self).units_stepped(direction, count))
 
-  @show(@range.nearest(@units_after(direction, Integer.from_int(count))))
+  @take_steps(direction, count, :single)
 }
 
 // Takes one step and starts a hold, which lasts until `release`, an edit or a commit, or until a
@@ -284,7 +306,7 @@ pub fn Field.press(edit self, direction: Direction, now: MonotonicTime) {
 
   if @hold?.direction == direction { return }
   @release(now)
-  @step(direction)
+  @take_steps(direction, 1, :press)
   @hold = Hold { direction, pressed_at: now }
 }
 
@@ -312,7 +334,7 @@ pub fn Field.tick(edit self, now: MonotonicTime) {
 
   wanted = @units_after(hold.direction, due)
   reached = @range.nearest(wanted)
-  @show(reached)
+  @change_to(reached, :repeat)
   @hold = if reached == wanted { Hold { ..hold, counted: held_for } } else { none }
 }
 
@@ -331,6 +353,16 @@ pub fn Field.release(edit self, now: MonotonicTime? = none) {
   if now is some(time) { @tick(time) }
   @hold = none
 }
+
+// Takes back the latest change, and shows the text, the caret and the selection as they were just
+// before it. Returns false, and changes nothing, if there's none. Otherwise it ends a hold.
+pub fn Field.undo(edit self) -> ignorable Bool {
+  if not @history.undo(edit @entry) { return false }
+  @hold = none
+  true
+}
+
+pub fn Field.can_undo(self) -> Bool { not @history.past.is_empty() }
 
 spec fn Field.is_key_for(self, key: Char, symbol: u8) -> Bool {
   if symbol == '.' { key == @format.decimal_separator } else { Int(key) == symbol }
@@ -369,14 +401,38 @@ fn Field.paste_symbols(edit self, symbols: Str) fails Refusal {
 
   claim if fails { identical(self, old self) }
 
+  earlier = @entry
+
   // allow(slow-guard): it's one more pass over text that has just been scanned.
   @entry.insert(without_spare_zeros(symbols, @entry.places))
+  @history.record(earlier, @entry, :single)
   @hold = none
+}
+
+fn Field.selection(self) -> (Size, Size) { (@entry.anchor, @entry.caret) }
+
+fn Field.end_run_if_moved(edit self, selection: (Size, Size)) {
+  if @selection() != selection { @history.end_run() }
+}
+
+fn Field.finish_load(edit self) {
+  @history = History.new()
+  @hold = none
+}
+
+fn Field.take_steps(edit self, direction: Direction, count: Size, cause: Cause) {
+  @change_to(@range.nearest(@units_after(direction, Integer.from_int(count))), cause)
 }
 
 fn Field.units_after(self, direction: Direction, count: Integer) -> Integer {
   start = @value()?.units else Integer.from_int(0)
   start.add(@step_units.mul(count).mul_int(direction.sign))
+}
+
+fn Field.change_to(edit self, units: Integer, cause: Cause) {
+  earlier = @entry
+  @show(units)
+  @history.record(earlier, @entry, cause)
 }
 
 fn Field.show(edit self, units: Integer) {

@@ -27,6 +27,12 @@ pub fn typed(keys: Str, options: Options = Options {}) -> Field {
   field
 }
 
+pub fn at(time: Duration) -> MonotonicTime { MonotonicTime.distant_past() + 1h + time }
+
+pub fn tick_regularly(edit field: Field, period: Duration, until: Duration) {
+  for count in 1..=until / period { field.tick(at(period * count)) }
+}
+
 // Returns the field's text, with a | at the caret.
 pub fn shown(field: Field) -> Text {
   view = field.view()

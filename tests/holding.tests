@@ -1,9 +1,7 @@
 import numberfield { Direction, Field, Options, Speed }
-import ./helpers { amount, shown, typed }
+import ./helpers { amount, at, shown, tick_regularly, typed }
 
 const whole = Options { places: 0 }
-
-fn at(time: Duration) -> MonotonicTime { MonotonicTime.distant_past() + 1h + time }
 
 fn holding_up(options: Options = whole) -> Field {
   var field = Field.new(options)
@@ -41,10 +39,6 @@ test "ticks that are rare, frequent or out of order end in the same place" (
   for ms in times { ticked.tick(at(ms * 1ms)) }
   once.tick(at((times.max() else 0) * 1ms))
   expect ticked.value() == once.value()
-}
-
-fn tick_regularly(edit field: Field, period: Duration, until: Duration) {
-  for count in 1..=until / period { field.tick(at(period * count)) }
 }
 
 test "a released button has gone as far on a slow machine as on a fast one" {
@@ -103,9 +97,9 @@ test "a keyboard's repeats don't restart a hold, but the other button does" {
   expect shown(field) == "0|" and field.next_tick() == at(700ms)
 }
 
-type Ending = release | key | paste | delete | clear | set | commit
+type Ending = release | key | paste | delete | clear | set | commit | undo
 
-test "a hold doesn't outlast a release, an edit or a commit" {
+test "a hold doesn't outlast a release, an edit, a commit or an undo" {
   var field = holding_up()
   match each(Ending.all) {
     :release => field.release()
@@ -115,6 +109,7 @@ test "a hold doesn't outlast a release, an edit or a commit" {
     :clear => field.clear()
     :set => field.set_value(amount("9"))
     :commit => _ = field.commit()
+    :undo => field.undo()
   }
 
   before = field.view()

@@ -4,7 +4,7 @@ import big { Integer }
 import numberfield {
   Amount, Commit, Direction, Field, Format, Motion, Options, Refusal, Speed, View,
 }
-import ./helpers { FormatIndex, amount, formats, grouped, odd_formats }
+import ./helpers { FormatIndex, amount, at, formats, grouped, odd_formats }
 import ./readings { Numeral, doubt_after_prefix, model_paste, model_piece }
 
 type Digit = Int where 0 <= it <= 9
@@ -30,11 +30,12 @@ type Event =
   | drag(Offset, Offset)
   | select_all
   | step(Direction, Digit)
-  | press(Direction)
+  | press(Direction, Wait)
   | tick(Wait)
   | release(Wait)
   | cancel
   | commit
+  | undo
 
 // The limits and the step are counted in the field's smallest unit.
 type Setup {
@@ -50,6 +51,11 @@ type Setup {
 // A timer that fires once for each repeat.
 type Timer { direction: Direction, pressed_at: Duration, due: Duration? }
 
+type Snapshot { plain: Text, anchor: Int, caret: Int }
+
+// What goes on as one change. Each hold has its own number.
+type Run = keys | deletions | hold(Int)
+
 // The anchor and the caret are places in the plain text.
 type Model {
   setup: Setup,
@@ -58,6 +64,9 @@ type Model {
   caret: Int = 0,
   now: Duration = 0s,
   timer: Timer? = none,
+  holds: Int = 0,
+  run: Run? = none,
+  undoable: List<Snapshot> = [],
 }
 
 fn Setup.options(self) -> Options {
@@ -102,6 +111,20 @@ fn Model.value(self) -> Amount? {
 }
 
 fn Model.place(edit self, caret: Int) { (@anchor, @caret) = (caret, caret) }
+
+fn Model.snapshot(self) -> Snapshot { Snapshot { plain: @plain, anchor: @anchor, caret: @caret } }
+
+// Counts what has happened since `before` as a change, or as more of the run that's going on.
+fn Model.note_change(edit self, before: Snapshot, run: Run?) {
+  if @plain == before.plain { return }
+  if run is none or run != @run { @undoable = (@undoable + [before]).last_items(100) }
+  @run = run
+}
+
+fn Model.restore(edit self, snapshot: Snapshot) {
+  (@plain, @anchor, @caret) = (snapshot.plain, snapshot.anchor, snapshot.caret)
+  (@timer, @run) = (none, none)
+}
 
 fn Model.insert(edit self, keys: Str) fails Refusal {
   (start, end) = (min(@anchor, @caret), max(@anchor, @caret))
@@ -177,11 +200,14 @@ fn Model.wait(edit self, time: Duration) {
     @timer = if reached == wanted { Timer { ..timer, due: next } } else { none }
   }
 
+  before = @snapshot()
   if reached is some(units) { @settle(units) }
+  @note_change(before, :hold(@holds))
 }
 
 fn Model.commit(edit self) -> Commit {
-  @timer = none
+  before = @snapshot()
+  (@timer, @run) = (none, none)
   typed = @value() else {
     @plain = ""
     @place(0)
@@ -190,7 +216,9 @@ fn Model.commit(edit self) -> Commit {
 
   value = Amount { ..typed, units: @setup.clamp(typed.units) }
   @settle(value.units)
-  if value == typed { :accepted(value) } else { :clamped(value, typed) }
+  if value == typed { return :accepted(value) }
+  @note_change(before, none)
+  :clamped(value, typed)
 }
 
 // Returns the text to show, and the offset at which each character of the plain text ends in it.
@@ -231,12 +259,32 @@ fn Model.view(self) -> View {
   View { text: @shown().0, caret: @offset_of(@caret), anchor: @offset_of(@anchor), value: @value() }
 }
 
-fn at(time: Duration) -> MonotonicTime { MonotonicTime.distant_past() + 1h + time }
-
 fn Model.apply(edit self, event: Event) fails Refusal {
+  before = @snapshot()
+  @perform(event)
+  match event {
+    :digit(_) | :minus | :point => @note_change(before, :keys)
+    :delete(_) => @note_change(before, :deletions)
+    :paste_digits(_) | :paste(_, _) | :paste_after_prefix(_) | :paste_amount(_, _) | :step(_, _) =>
+      @note_change(before, none)
+    :move(_, _) | :click(_) | :drag(_, _) | :select_all => if @snapshot() != before { @run = none }
+    :set_value(_, _) | :clear => self = Model {
+      setup: @setup,
+      plain: @plain,
+      anchor: @anchor,
+      caret: @caret,
+      now: @now,
+    }
+
+    // These note their own changes, if they make any.
+    :digits(_) | :press(_, _) | :tick(_) | :release(_) | :cancel | :commit | :undo => {}
+  }
+}
+
+fn Model.perform(edit self, event: Event) fails Refusal {
   match event {
     :digit(digit) => @insert("{digit}")
-    :digits(number) => for key in "{number}".chars { @insert("{key}") }
+    :digits(number) => for key in "{number}".bytes { @apply(:digit(Digit(key - '0'))) }
     :minus => @insert("-")
     :point => if @anchor == @caret and @plain[@caret..].starts_with(".") {
       @place(@caret + 1)
@@ -281,8 +329,13 @@ fn Model.apply(edit self, event: Event) fails Refusal {
     :drag(anchor, caret) => (@anchor, @caret) = (@place_at(anchor), @place_at(caret))
     :select_all => (@anchor, @caret) = (0, @plain.size)
     :step(direction, count) => @step(direction, count)
-    :press(direction) => if @timer?.direction != direction {
+    :press(direction, ms) if @timer?.direction == direction => @now += ms * 1ms
+    :press(direction, ms) => {
+      @wait(ms * 1ms)
+      before = @snapshot()
       @step(direction, 1)
+      @holds += 1
+      @note_change(before, :hold(@holds))
       @timer = Timer { direction, pressed_at: @now, due: @setup.speeds.first()?.after }
     }
     :tick(ms) => @wait(ms * 1ms)
@@ -292,6 +345,7 @@ fn Model.apply(edit self, event: Event) fails Refusal {
     }
     :cancel => @timer = none
     :commit => _ = @commit()
+    :undo => if @undoable.pop() is some(snapshot) { @restore(snapshot) }
   }
 }
 
@@ -315,7 +369,7 @@ fn apply(edit field: Field, model: Model, event: Event) fails Refusal {
     :drag(anchor, caret) => field.select(anchor, caret)
     :select_all => field.select_all()
     :step(direction, count) => field.step(direction, count)
-    :press(direction) => field.press(direction, at(model.now))
+    :press(direction, ms) => field.press(direction, at(model.now + ms * 1ms))
     :tick(ms) => field.tick(at(model.now + ms * 1ms))
     :release(ms) => field.release(at(model.now + ms * 1ms))
     :cancel => field.release()
@@ -323,6 +377,7 @@ fn apply(edit field: Field, model: Model, event: Event) fails Refusal {
       var committed = copy model
       expect field.commit() == committed.commit()
     }
+    :undo => expect field.undo() == not model.undoable.is_empty()
   }
 }
 
@@ -338,7 +393,16 @@ fn expect_as_modeled(setup: Setup, events: [Event]) {
     expect view == model.view()
     expect digits(view.text[..view.caret]) == digits(model.plain[..model.caret])
     expect field.next_tick() == model.next_tick()
+    expect field.can_undo() == not model.undoable.is_empty()
   }
+
+  // Undoing everything shows where each of the session's changes began.
+  for snapshot in reverse copy model.undoable {
+    model.restore(snapshot)
+    expect field.undo() and field.view() == model.view()
+  }
+
+  expect not field.undo()
 }
 
 fn Model.next_tick(self) -> MonotonicTime? {

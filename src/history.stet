@@ -1,0 +1,45 @@
+// What can be undone. It keeps whole entries, so the caret and the selection come back too.
+
+import ./entry { Entry }
+
+const max_changes = 100
+
+// What altered the text. `:single` is anything that's always a change of its own, such as a paste.
+pub type Cause = key | deletion | press | repeat | single
+
+pub type History {
+  // The entry as it was just before each change, with the latest last.
+  pub readonly past: List<Entry> = [],
+
+  // What last altered the text, if the change that it's part of may still go on.
+  pub readonly run: Cause? = none,
+}
+
+pub fn History.new() -> History { History {} }
+
+// Notes that `before` has become `after`. That's no change unless their text differs.
+pub fn History.record(edit self, take before: Entry, after: Entry, cause: Cause) {
+  if before.symbols == after.symbols { return }
+  if not (@run is some(latest) and continues(latest, cause)) {
+    if @past.size == max_changes { _ = @past.remove(0) }
+    @past.push(before)
+  }
+
+  @run = cause
+}
+
+table continues(latest: Cause, next: Cause) -> Bool {
+  :key              | :key      => true
+  :deletion         | :deletion => true
+  :press or :repeat | :repeat   => true
+  _                 | _         => false
+}
+
+pub fn History.end_run(edit self) { @run = none }
+
+// Puts the entry back as it was before the latest change. Returns false if there's none.
+pub fn History.undo(edit self, edit entry: Entry) -> Bool {
+  entry = @past.pop() else return false
+  @run = none
+  true
+}

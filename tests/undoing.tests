@@ -1,0 +1,210 @@
+import numberfield { Field, Options }
+import ./helpers { amount, at, dollars, shown, tick_regularly, typed }
+
+const price = Options { format: dollars }
+
+fn loaded(number: Str, options: Options = price) -> Field {
+  var field = Field.new(options)
+  field.set_value(amount(number))
+  field
+}
+
+fn type_keys(edit field: Field, keys: Str) {
+  for key in keys.chars { field.type_key(key) }
+}
+
+// Returns the field's text, with [ ] around the selection, or else a | at the caret.
+fn marked(field: Field) -> Text {
+  view = field.view()
+  (start, end) = (min(view.anchor, view.caret), max(view.anchor, view.caret))
+  if start == end { return shown(field) }
+  "{view.text[..start]}[{view.text[start..end]}]{view.text[end..]}"
+}
+
+// Returns what each undo would show, until there's nothing left to undo.
+fn undos(take field: Field) -> List<Text> {
+  var seen = List<Text>()
+  while field.undo() { seen.push(marked(field)) }
+  seen
+}
+
+test "undo brings back a selection that was typed over" {
+  var field = loaded("1250")
+  field.select_all()
+  type_keys(edit field, "99.5")
+  expect field.undo() and marked(field) == "$[1,250.00]"
+  expect not field.can_undo() and not field.undo()
+}
+
+test "a run of keys is one change, and so is a run of deletions" {
+  var field = typed("12", price)
+  expect field.type_key('x') fails :unexpected_key(_)
+  type_keys(edit field, "345")
+  field.delete(:left)
+  field.delete(:left)
+  field.type_key('9')
+  expect marked(field) == "$1,239|"
+  for expected in ["$123|", "$12,345|", "|"] { expect field.undo() and marked(field) == expected }
+}
+
+test "deletions in both directions are one run" {
+  var field = loaded("1234")
+  field.select(4, 4)
+  field.delete(:left)
+  field.delete(:right)
+  expect marked(field) == "$1|4.00" and undos(field) == ["$1,2|34.00"]
+}
+
+test "a run ends when the caret goes somewhere else, even if it comes back" {
+  var field = typed("12", price)
+  field.move(:left)
+  field.move(:right)
+  field.type_key('3')
+  expect undos(field) == ["$12|", "|"]
+}
+
+type Idle = arrow | click | delete | release | step | press
+
+test "a call that leaves the text and the caret alone doesn't break a run" {
+  var field = typed("9", Options { ..price, pads_fraction: false, max: "9" })
+  match each(Idle.all) {
+    :arrow => field.move(:right)
+    :click => field.select(99, 99)
+    :delete => field.delete(:right)
+    :release => field.release(at(1s))
+    :step => field.step(:up)
+    :press => field.press(:up, at(0s))
+  }
+
+  field.type_key('5')
+  expect marked(field) == "$95|" and undos(field) == ["|"]
+}
+
+test "ticks, a separator that steps over and a refused load don't break a run" {
+  var field = loaded("12")
+  field.select(3, 3)
+  expect marked(field) == "$12|.00"
+  for key in "3.5".chars {
+    field.type_key(key)
+    field.tick(at(1s))
+  }
+
+  expect marked(field) == "$123.5|0"
+  expect field.set_value(amount("1.234")) fails :too_many_places
+  expect field.undo() and marked(field) == "$12|.00"
+}
+
+test "a key that leaves the text as it was isn't a change" {
+  var field = loaded("12")
+  field.select(3, 3)
+  type_keys(edit field, ".0")
+  expect marked(field) == "$12.0|0" and not field.can_undo()
+  field.type_key('5')
+  expect undos(field) == ["$12.0|0"]
+}
+
+test "each paste, picked reading and step is a change of its own" {
+  var field = typed("1", price)
+  field.paste("2")
+  field.paste("3")
+  field.paste_amount(amount("4"))
+  field.step(:up, 10)
+  field.step(:up)
+  expect undos(field) == ["$1,244|.00", "$1,234|", "$123|", "$12|", "$1|", "|"]
+}
+
+test "a paste that's refused leaves nothing to undo" {
+  var field = loaded("5.25")
+  field.select(2, 5)
+  expect field.paste("$.50") fails :not_a_number
+  expect marked(field) == "$5[.25]" and not field.can_undo()
+  field.paste(".50")
+  expect marked(field) == "$5.50|"
+  expect field.undo() and marked(field) == "$5[.25]"
+  field.select_all()
+  expect field.paste("$.50") fails :ambiguous(whole, fraction)
+    and (whole, fraction) == (amount("50"), amount("0.50"))
+}
+
+test "a commit that clamps can be undone" {
+  var field = typed("5000", Options { ..price, max: "1000" })
+  _ = field.commit()
+  expect marked(field) == "$1,000|.00"
+  expect field.undo() and marked(field) == "$5,000|" and field.value() == amount("5000.00")
+}
+
+test "a commit that tidies or clears isn't a change" {
+  var field = typed("12.5", price)
+  _ = field.commit()
+  expect marked(field) == "$12.5|0"
+  expect field.undo() and marked(field) == "|"
+  expect field.commit() == :empty and not field.can_undo()
+}
+
+test "a commit ends a run, and one that clears the entry isn't a load" {
+  var field = loaded("5")
+  field.select_all()
+  field.type_key('-')
+  expect field.commit() == :empty
+  field.type_key('7')
+  expect undos(field) == ["|", "$[5.00]"]
+}
+
+test "one undo takes back a whole hold, on a slow machine as on a fast one" {
+  var field = loaded("10")
+  field.press(:up, at(0s))
+  tick_regularly(edit field, each(16ms, 1m), 3.9s)
+  field.release(at(3.9s))
+  expect marked(field) == "$242.00|" and undos(field) == ["$10.00|"]
+}
+
+test "undo ends a hold with no more steps" {
+  var field = loaded("10")
+  field.press(:up, at(0s))
+  field.tick(at(1s))
+  expect marked(field) == "$18.00|"
+  expect field.undo() and marked(field) == "$10.00|"
+  field.tick(at(2s))
+  field.release(at(3.9s))
+  expect marked(field) == "$10.00|"
+}
+
+test "each hold is a change, with the steps that were due when the other button was pressed" {
+  var field = loaded("10")
+  field.press(:up, at(0s))
+  tick_regularly(edit field, each(16ms, 1m), 1s)
+  field.press(:up, at(1s))
+  field.press(:down, at(1s))
+  field.release(at(2s))
+  field.press(:down, at(3s))
+  expect marked(field) == "$9.00|" and undos(field) == ["$10.00|", "$18.00|", "$10.00|"]
+}
+
+test "after a step or a move, the rest of a hold is a new change" {
+  var field = loaded("10")
+  field.press(:up, at(0s))
+  field.step(:up, 100)
+  field.tick(at(400ms))
+  field.move(:left)
+  field.tick(at(500ms))
+  field.tick(at(600ms))
+  expect undos(field) == ["$112.0|0", "$111.00|", "$11.00|", "$10.00|"]
+}
+
+test "a load forgets what could be undone, even if the number is the same" {
+  var field = typed("12", Options { ..price, pads_fraction: false })
+  if each(true, false) { field.set_value(amount("12")) } else { field.clear() }
+  expect not field.can_undo() and not field.undo()
+
+  // The run from before the load is over too.
+  before = marked(field)
+  field.type_key('3')
+  expect undos(field) == [before]
+}
+
+test "the latest 100 changes are kept" {
+  var field = loaded("0")
+  for _ in 0..101 { field.step(:up) }
+  for _ in 0..100 { expect field.undo() }
+  expect marked(field) == "$1.00|" and not field.undo()
+}
