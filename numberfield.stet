@@ -230,7 +230,7 @@ pub fn Field.select_all(edit self) {
   @end_run_if_moved(selection)
 }
 
-// Empties the field for another record, so it forgets all that could be undone.
+// Empties the field for another record, so it forgets all that could be undone or redone.
 pub fn Field.clear(edit self) {
   claim @entry.symbols.is_empty()
 
@@ -238,8 +238,8 @@ pub fn Field.clear(edit self) {
   @finish_load()
 }
 
-// Shows another record's number, and forgets all that could be undone. Like typing, this doesn't
-// apply the range.
+// Shows another record's number, and forgets all that could be undone or redone. Like typing, this
+// doesn't apply the range.
 pub fn Field.set_value(edit self, value: Amount) fails Refusal {
   claim if succeeds { @value() is some(shown) and shown.is_same_number(value) }
   claim if fails { value.places > @entry.places and identical(self, old self) }
@@ -362,7 +362,17 @@ pub fn Field.undo(edit self) -> ignorable Bool {
   true
 }
 
+// Shows the text, the caret and the selection as they were just before the latest undo. Returns
+// false, and changes nothing, if there's none or a change has come since. Otherwise it ends a hold.
+pub fn Field.redo(edit self) -> ignorable Bool {
+  if not @history.redo(edit @entry) { return false }
+  @hold = none
+  true
+}
+
 pub fn Field.can_undo(self) -> Bool { not @history.past.is_empty() }
+
+pub fn Field.can_redo(self) -> Bool { not @history.future.is_empty() }
 
 spec fn Field.is_key_for(self, key: Char, symbol: u8) -> Bool {
   if symbol == '.' { key == @format.decimal_separator } else { Int(key) == symbol }

@@ -1,4 +1,4 @@
-// What can be undone. It keeps whole entries, so the caret and the selection come back too.
+// What can be undone and redone. It keeps whole entries, so the caret and the selection come back.
 
 import ./entry { Entry }
 
@@ -10,6 +10,9 @@ pub type Cause = key | deletion | press | repeat | single
 pub type History {
   // The entry as it was just before each change, with the latest last.
   pub readonly past: List<Entry> = [],
+
+  // The entry as it was just before each undo, with the latest last.
+  pub readonly future: List<Entry> = [],
 
   // What last altered the text, if the change that it's part of may still go on.
   pub readonly run: Cause? = none,
@@ -25,6 +28,7 @@ pub fn History.record(edit self, take before: Entry, after: Entry, cause: Cause)
     @past.push(before)
   }
 
+  @future.clear()
   @run = cause
 }
 
@@ -39,7 +43,16 @@ pub fn History.end_run(edit self) { @run = none }
 
 // Puts the entry back as it was before the latest change. Returns false if there's none.
 pub fn History.undo(edit self, edit entry: Entry) -> Bool {
-  entry = @past.pop() else return false
+  restored = @past.pop() else return false
+  @future.push(replace(edit entry, restored))
+  @run = none
+  true
+}
+
+// Puts the entry back as it was before the latest undo. Returns false if there's none.
+pub fn History.redo(edit self, edit entry: Entry) -> Bool {
+  restored = @future.pop() else return false
+  @past.push(replace(edit entry, restored))
   @run = none
   true
 }

@@ -36,6 +36,7 @@ type Event =
   | cancel
   | commit
   | undo
+  | redo
 
 // The limits and the step are counted in the field's smallest unit.
 type Setup {
@@ -67,6 +68,7 @@ type Model {
   holds: Int = 0,
   run: Run? = none,
   undoable: List<Snapshot> = [],
+  redoable: List<Snapshot> = [],
 }
 
 fn Setup.options(self) -> Options {
@@ -118,7 +120,7 @@ fn Model.snapshot(self) -> Snapshot { Snapshot { plain: @plain, anchor: @anchor,
 fn Model.note_change(edit self, before: Snapshot, run: Run?) {
   if @plain == before.plain { return }
   if run is none or run != @run { @undoable = (@undoable + [before]).last_items(100) }
-  @run = run
+  (@run, @redoable) = (run, [])
 }
 
 fn Model.restore(edit self, snapshot: Snapshot) {
@@ -277,7 +279,7 @@ fn Model.apply(edit self, event: Event) fails Refusal {
     }
 
     // These note their own changes, if they make any.
-    :digits(_) | :press(_, _) | :tick(_) | :release(_) | :cancel | :commit | :undo => {}
+    :digits(_) | :press(_, _) | :tick(_) | :release(_) | :cancel | :commit | :undo | :redo => {}
   }
 }
 
@@ -345,7 +347,14 @@ fn Model.perform(edit self, event: Event) fails Refusal {
     }
     :cancel => @timer = none
     :commit => _ = @commit()
-    :undo => if @undoable.pop() is some(snapshot) { @restore(snapshot) }
+    :undo => if @undoable.pop() is some(snapshot) {
+      @redoable.push(@snapshot())
+      @restore(snapshot)
+    }
+    :redo => if @redoable.pop() is some(snapshot) {
+      @undoable = (@undoable + [@snapshot()]).last_items(100)
+      @restore(snapshot)
+    }
   }
 }
 
@@ -378,31 +387,31 @@ fn apply(edit field: Field, model: Model, event: Event) fails Refusal {
       expect field.commit() == committed.commit()
     }
     :undo => expect field.undo() == not model.undoable.is_empty()
+    :redo => expect field.redo() == not model.redoable.is_empty()
   }
 }
 
 fn expect_as_modeled(setup: Setup, events: [Event]) {
   var field = Field.new(setup.options()), model = Model { setup }
-  for event in events {
-    var refused: Refusal? = none, expected: Refusal? = none
-    apply(edit field, model, event) catch refusal { refused = refusal }
-    model.apply(event) catch refusal { expected = refusal }
-    expect refused == expected
+  for event in events { expect_same_effect(edit field, edit model, event) }
 
-    view = field.view()
-    expect view == model.view()
-    expect digits(view.text[..view.caret]) == digits(model.plain[..model.caret])
-    expect field.next_tick() == model.next_tick()
-    expect field.can_undo() == not model.undoable.is_empty()
-  }
+  // Going all the way back and forth shows where each of the session's changes began and ended.
+  while field.can_undo() { expect_same_effect(edit field, edit model, :undo) }
+  while field.can_redo() { expect_same_effect(edit field, edit model, :redo) }
+}
 
-  // Undoing everything shows where each of the session's changes began.
-  for snapshot in reverse copy model.undoable {
-    model.restore(snapshot)
-    expect field.undo() and field.view() == model.view()
-  }
+fn expect_same_effect(edit field: Field, edit model: Model, event: Event) {
+  var refused: Refusal? = none, expected: Refusal? = none
+  apply(edit field, model, event) catch refusal { refused = refusal }
+  model.apply(event) catch refusal { expected = refusal }
+  expect refused == expected
 
-  expect not field.undo()
+  view = field.view()
+  expect view == model.view()
+  expect digits(view.text[..view.caret]) == digits(model.plain[..model.caret])
+  expect field.next_tick() == model.next_tick()
+  expect field.can_undo() == not model.undoable.is_empty()
+  expect field.can_redo() == not model.redoable.is_empty()
 }
 
 fn Model.next_tick(self) -> MonotonicTime? {

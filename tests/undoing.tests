@@ -28,12 +28,14 @@ fn undos(take field: Field) -> List<Text> {
   seen
 }
 
-test "undo brings back a selection that was typed over" {
+test "undo brings back a selection that was typed over, and redo what was typed" {
   var field = loaded("1250")
   field.select_all()
   type_keys(edit field, "99.5")
   expect field.undo() and marked(field) == "$[1,250.00]"
   expect not field.can_undo() and not field.undo()
+  expect field.redo() and marked(field) == "$99.5|"
+  expect not field.can_redo() and not field.redo()
 }
 
 test "a run of keys is one change, and so is a run of deletions" {
@@ -45,6 +47,14 @@ test "a run of keys is one change, and so is a run of deletions" {
   field.type_key('9')
   expect marked(field) == "$1,239|"
   for expected in ["$123|", "$12,345|", "|"] { expect field.undo() and marked(field) == expected }
+
+  // Only a change drops what could have been redone.
+  expect field.redo() and marked(field) == "$12,345|"
+  field.move(:left)
+  expect field.type_key('x') fails :unexpected_key(_)
+  expect field.can_redo()
+  field.type_key('7')
+  expect marked(field) == "$123,47|5" and not field.can_redo()
 }
 
 test "deletions in both directions are one run" {
@@ -103,6 +113,24 @@ test "a key that leaves the text as it was isn't a change" {
   expect undos(field) == ["$12.0|0"]
 }
 
+test "redo shows what was there before the undo, and is itself a new change" {
+  var field = typed("12", price)
+  field.step(:up)
+  field.select_all()
+  field.undo()
+  field.move(:start)
+  expect field.redo() and marked(field) == "$[13.00]"
+  expect undos(field) == ["$|12", "|"]
+}
+
+test "a run doesn't go on after a redo" {
+  var field = typed("12", price)
+  field.undo()
+  field.redo()
+  field.type_key('3')
+  expect undos(field) == ["$12|", "|"]
+}
+
 test "each paste, picked reading and step is a change of its own" {
   var field = typed("1", price)
   field.paste("2")
@@ -139,6 +167,7 @@ test "a commit that tidies or clears isn't a change" {
   expect marked(field) == "$12.5|0"
   expect field.undo() and marked(field) == "|"
   expect field.commit() == :empty and not field.can_undo()
+  expect field.redo() and marked(field) == "$12.5|0"
 }
 
 test "a commit ends a run, and one that clears the entry isn't a load" {
@@ -167,6 +196,29 @@ test "undo ends a hold with no more steps" {
   field.tick(at(2s))
   field.release(at(3.9s))
   expect marked(field) == "$10.00|"
+  expect field.redo() and marked(field) == "$18.00|"
+}
+
+test "so does a redo, after a press that a limit stopped" {
+  var field = loaded("10", Options { ..price, max: "10" })
+  field.step(:down, 5)
+  field.undo()
+  field.press(:up, at(0s))
+  expect field.redo() and field.next_tick() is none
+  field.release(at(1s))
+  expect marked(field) == "$5.00|"
+}
+
+test "with nothing to do, they leave a hold and its change to go on" {
+  var field = loaded("10")
+  field.press(:up, at(0s))
+  expect not field.redo()
+  field.release(at(1s))
+  expect marked(field) == "$18.00|" and undos(field) == ["$10.00|"]
+
+  field = loaded("10", Options { ..price, max: "10" })
+  field.press(:up, at(0s))
+  expect not field.undo() and field.next_tick() == at(400ms)
 }
 
 test "each hold is a change, with the steps that were due when the other button was pressed" {
@@ -191,6 +243,15 @@ test "after a step or a move, the rest of a hold is a new change" {
   expect undos(field) == ["$112.0|0", "$111.00|", "$11.00|", "$10.00|"]
 }
 
+test "a load forgets what could be redone, unless it's refused" {
+  var field = typed("12", price)
+  field.undo()
+  expect field.set_value(amount("1.234")) fails :too_many_places
+  expect field.can_redo()
+  if each(true, false) { field.set_value(amount("12")) } else { field.clear() }
+  expect not field.can_redo() and not field.redo()
+}
+
 test "a load forgets what could be undone, even if the number is the same" {
   var field = typed("12", Options { ..price, pads_fraction: false })
   if each(true, false) { field.set_value(amount("12")) } else { field.clear() }
@@ -207,4 +268,6 @@ test "the latest 100 changes are kept" {
   for _ in 0..101 { field.step(:up) }
   for _ in 0..100 { expect field.undo() }
   expect marked(field) == "$1.00|" and not field.undo()
+  for _ in 0..100 { expect field.redo() }
+  expect marked(field) == "$101.00|" and not field.redo()
 }
