@@ -36,14 +36,22 @@ pub type Field {
   internal readonly entry: Entry,
   internal readonly hold: Hold? = none,
   internal readonly history: History,
+
+  // The entry as the last commit or load left it, which is what a revert goes back to.
+  internal readonly settled: Entry,
 }
   claim @format.adds_no_digits() and not is_minus(@format.decimal_separator)
   claim @step_units.value() > 0
 
   // The range, the step, the format, the places and the speeds stay as the options gave them.
   claim every method {
-    identical(self, Field { ..old self, entry: @entry, hold: @hold, history: @history })
-      and @entry.places == old @entry.places
+    identical(self, Field {
+      ..old self,
+      entry: @entry,
+      hold: @hold,
+      history: @history,
+      settled: @settled,
+    }) and @entry.places == old @entry.places
   }
 
 // A stepper button that's down. Its repeats have been taken up to `counted` after it was pressed.
@@ -85,6 +93,7 @@ pub fn Field.new(options: Options = Options {}) -> Field fails OptionsError {
     pace: Pace.from_speeds(options.speeds) else fail :bad_speeds,
     entry: Entry.new(options.places),
     history: History.new(),
+    settled: Entry.new(options.places),
   }
 }
 
@@ -266,22 +275,18 @@ pub fn Field.commit(edit self) -> Commit {
     :clamped(value, typed) => @entry.spells(value) and before.spells(typed)
   }
 
-  @hold = none
-  @history.end_run()
   typed = @value() else {
     @entry = Entry.new(@entry.places)
+    @settle()
     return :empty
   }
 
   // Tidying isn't a change that can be undone, but clamping is.
   value = Amount { ..typed, units: @range.nearest(typed.units) }
-  if value.units.compare(typed.units) == 0 {
-    @show(value.units)
-    :accepted(value)
-  } else {
-    @change_to(value.units, :single)
-    :clamped(value, typed)
-  }
+  is_in_range = value.units.compare(typed.units) == 0
+  if is_in_range { @show(value.units) } else { @change_to(value.units, :single) }
+  @settle()
+  if is_in_range { :accepted(value) } else { :clamped(value, typed) }
 }
 
 // Moves the number by exactly `count` steps, and then brings it into range. An entry with no digit
@@ -370,9 +375,24 @@ pub fn Field.redo(edit self) -> ignorable Bool {
   true
 }
 
+// Brings back the text as the last commit or load left it, as on Escape, with the caret at its end.
+// Returns false, and changes nothing, if that's already the text. Otherwise it ends a hold, and is
+// a change that can be undone.
+pub fn Field.revert(edit self) -> ignorable Bool {
+  if not @can_revert() { return false }
+  earlier = replace(edit @entry, @settled)
+  @entry.move(:end, false)
+  @history.record(earlier, @entry, :single)
+  @hold = none
+  true
+}
+
 pub fn Field.can_undo(self) -> Bool { not @history.past.is_empty() }
 
 pub fn Field.can_redo(self) -> Bool { not @history.future.is_empty() }
+
+// Says whether the text differs from what the last commit or load left.
+pub fn Field.can_revert(self) -> Bool { @entry.symbols != @settled.symbols }
 
 spec fn Field.is_key_for(self, key: Char, symbol: u8) -> Bool {
   if symbol == '.' { key == @format.decimal_separator } else { Int(key) == symbol }
@@ -427,6 +447,13 @@ fn Field.end_run_if_moved(edit self, selection: (Size, Size)) {
 
 fn Field.finish_load(edit self) {
   @history = History.new()
+  @settle()
+}
+
+// Ends whatever was going on, and makes this the entry that a revert goes back to.
+fn Field.settle(edit self) {
+  @settled = @entry
+  @history.end_run()
   @hold = none
 }
 

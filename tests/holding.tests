@@ -97,9 +97,9 @@ test "a keyboard's repeats don't restart a hold, but the other button does" {
   expect shown(field) == "0|" and field.next_tick() == at(700ms)
 }
 
-type Ending = release | key | paste | delete | clear | set | commit | undo
+type Ending = release | key | paste | delete | clear | set | commit | undo | revert
 
-test "a hold doesn't outlast a release, an edit, a commit or an undo" {
+test "a hold doesn't outlast a release, an edit, a commit, an undo or a revert" {
   var field = holding_up()
   match each(Ending.all) {
     :release => field.release()
@@ -110,6 +110,7 @@ test "a hold doesn't outlast a release, an edit, a commit or an undo" {
     :set => field.set_value(amount("9"))
     :commit => _ = field.commit()
     :undo => field.undo()
+    :revert => field.revert()
   }
 
   before = field.view()

@@ -37,6 +37,7 @@ type Event =
   | commit
   | undo
   | redo
+  | revert
 
 // The limits and the step are counted in the field's smallest unit.
 type Setup {
@@ -69,6 +70,7 @@ type Model {
   run: Run? = none,
   undoable: List<Snapshot> = [],
   redoable: List<Snapshot> = [],
+  saved: Text = "",
 }
 
 fn Setup.options(self) -> Options {
@@ -269,17 +271,13 @@ fn Model.apply(edit self, event: Event) fails Refusal {
     :delete(_) => @note_change(before, :deletions)
     :paste_digits(_) | :paste(_, _) | :paste_after_prefix(_) | :paste_amount(_, _) | :step(_, _) =>
       @note_change(before, none)
+    :revert => @note_change(before, none)
+    :commit => @saved = @plain
     :move(_, _) | :click(_) | :drag(_, _) | :select_all => if @snapshot() != before { @run = none }
-    :set_value(_, _) | :clear => self = Model {
-      setup: @setup,
-      plain: @plain,
-      anchor: @anchor,
-      caret: @caret,
-      now: @now,
-    }
+    :set_value(_, _) | :clear => (@undoable, @redoable, @run, @saved) = ([], [], none, @plain)
 
     // These note their own changes, if they make any.
-    :digits(_) | :press(_, _) | :tick(_) | :release(_) | :cancel | :commit | :undo | :redo => {}
+    :digits(_) | :press(_, _) | :tick(_) | :release(_) | :cancel | :undo | :redo => {}
   }
 }
 
@@ -351,6 +349,9 @@ fn Model.perform(edit self, event: Event) fails Refusal {
       @redoable.push(@snapshot())
       @restore(snapshot)
     }
+    :revert => if @plain != @saved {
+      @restore(Snapshot { plain: @saved, anchor: @saved.size, caret: @saved.size })
+    }
     :redo => if @redoable.pop() is some(snapshot) {
       @undoable = (@undoable + [@snapshot()]).last_items(100)
       @restore(snapshot)
@@ -388,6 +389,7 @@ fn apply(edit field: Field, model: Model, event: Event) fails Refusal {
     }
     :undo => expect field.undo() == not model.undoable.is_empty()
     :redo => expect field.redo() == not model.redoable.is_empty()
+    :revert => expect field.revert() == (model.plain != model.saved)
   }
 }
 
@@ -412,6 +414,7 @@ fn expect_same_effect(edit field: Field, edit model: Model, event: Event) {
   expect field.next_tick() == model.next_tick()
   expect field.can_undo() == not model.undoable.is_empty()
   expect field.can_redo() == not model.redoable.is_empty()
+  expect field.can_revert() == (model.plain != model.saved)
 }
 
 fn Model.next_tick(self) -> MonotonicTime? {
@@ -431,6 +434,40 @@ test "a session with a price matches the model" (index: FormatIndex, events: Lis
   }
 
   expect_as_modeled(setup, events)
+}
+
+// In a field with a narrow range, many of these often leave the text as it was.
+const small_events: List<Event> = [
+  :digit(0),
+  :digit(2),
+  :point,
+  :paste_digits(0),
+  :delete(:left),
+  :delete(:right),
+  :move(:left, false),
+  :move(:end, false),
+  :select_all,
+  :step(:up, 1),
+  :step(:down, 0),
+  :press(:up, 0),
+  :press(:down, 450),
+  :tick(0),
+  :tick(450),
+  :release(450),
+  :commit,
+  :set_value(2, 0),
+  :undo,
+  :redo,
+  :revert,
+]
+
+test "a session that keeps meeting the limits matches the model" (
+  pads_fraction: Bool,
+  choices: [u8; 60],
+) {
+  speeds = Options {}.speeds
+  setup = Setup { format: formats[0], places: 1, pads_fraction, min: 0, max: 20, step: 5, speeds }
+  expect_as_modeled(setup, choices.map(choice => small_events[choice % small_events.size]))
 }
 
 type AnyFormat = Int where 0 <= it <= 10

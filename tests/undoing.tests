@@ -1,5 +1,5 @@
 import numberfield { Field, Options }
-import ./helpers { amount, at, dollars, shown, tick_regularly, typed }
+import ./helpers { amount, at, dollars, german, shown, tick_regularly, typed }
 
 const price = Options { format: dollars }
 
@@ -102,6 +102,9 @@ test "ticks, a separator that steps over and a refused load don't break a run" {
   expect marked(field) == "$123.5|0"
   expect field.set_value(amount("1.234")) fails :too_many_places
   expect field.undo() and marked(field) == "$12|.00"
+  field.set_value(amount("12"))
+  expect not (field.can_undo() or field.can_redo() or field.can_revert())
+  expect not (field.undo() or field.redo() or field.revert())
 }
 
 test "a key that leaves the text as it was isn't a change" {
@@ -154,11 +157,14 @@ test "a paste that's refused leaves nothing to undo" {
     and (whole, fraction) == (amount("50"), amount("0.50"))
 }
 
-test "a commit that clamps can be undone" {
+test "a commit that clamps can be undone, and a revert still goes back to it" {
   var field = typed("5000", Options { ..price, max: "1000" })
   _ = field.commit()
   expect marked(field) == "$1,000|.00"
   expect field.undo() and marked(field) == "$5,000|" and field.value() == amount("5000.00")
+  expect field.revert() and marked(field) == "$1,000.00|"
+  expect not field.can_revert() and not field.revert()
+  expect field.undo() and marked(field) == "$5,000|"
 }
 
 test "a commit that tidies or clears isn't a change" {
@@ -168,6 +174,7 @@ test "a commit that tidies or clears isn't a change" {
   expect field.undo() and marked(field) == "|"
   expect field.commit() == :empty and not field.can_undo()
   expect field.redo() and marked(field) == "$12.5|0"
+  expect field.revert() and marked(field) == "|"
 }
 
 test "a commit ends a run, and one that clears the entry isn't a load" {
@@ -263,11 +270,45 @@ test "a load forgets what could be undone, even if the number is the same" {
   expect undos(field) == [before]
 }
 
+test "with no commit or load, a revert empties the field" {
+  var field = typed("12", price)
+  field.step(:up)
+  expect field.revert() and marked(field) == "|"
+  expect undos(field) == ["$13|.00", "$12|", "|"]
+}
+
+test "a revert goes back to a load that's out of range, and leaves the caret before the suffix" {
+  var field = loaded("5000", Options { format: german, max: "1000" })
+  field.step(:down)
+  field.select_all()
+  expect field.set_value(amount("1.234")) fails :too_many_places
+  expect field.revert() and marked(field) == "5.000,00| €"
+}
+
+test "a revert goes by the text and not the number, and drops what could be redone" {
+  var field = loaded("12")
+  field.delete(:left)
+  field.paste("5")
+  field.undo()
+  expect marked(field) == "$12.0|" and field.revert() and not field.can_redo()
+}
+
+test "a revert with nothing to do leaves the selection and what could be redone" {
+  var field = loaded("12")
+  field.select_all()
+  field.type_key('3')
+  field.undo()
+  expect not field.revert() and marked(field) == "$[12.00]" and field.can_redo()
+}
+
 test "the latest 100 changes are kept" {
   var field = loaded("0")
   for _ in 0..101 { field.step(:up) }
   for _ in 0..100 { expect field.undo() }
   expect marked(field) == "$1.00|" and not field.undo()
-  for _ in 0..100 { expect field.redo() }
-  expect marked(field) == "$101.00|" and not field.redo()
+
+  var redone = copy field
+  for _ in 0..100 { expect redone.redo() }
+  expect marked(redone) == "$101.00|" and not redone.redo()
+  expect field.revert() and marked(field) == "$0.00|"
 }
