@@ -42,6 +42,7 @@ pub type Field {
 }
   claim @format.adds_no_digits() and not is_minus(@format.decimal_separator)
   claim @step_units.value() > 0
+  claim @history.has_places(@entry.places) and @settled.places == @entry.places
 
   // The range, the step, the format, the places and the speeds stay as the options gave them.
   claim every method {
@@ -53,6 +54,9 @@ pub type Field {
       settled: @settled,
     }) and @entry.places == old @entry.places
   }
+
+  // Only a commit or a load alters what a revert goes back to.
+  claim every pub method except [commit, set_value, clear] { @settled == old @settled }
 
 // A stepper button that's down. Its repeats have been taken up to `counted` after it was pressed.
 internal data Hold { direction: Direction, pressed_at: MonotonicTime, counted: Duration = 0s }
@@ -82,7 +86,7 @@ pub fn Field.new(options: Options = Options {}) -> Field fails OptionsError {
     is_range_of(result.range, options) and is_step_of(result.step_units, options)
   }
 
-  claim if succeeds { result.entry.symbols.is_empty() and result.hold is none }
+  claim if succeeds { result.entry.symbols.is_empty() and result.is_just_loaded() }
 
   if options.format.problem() is some(problem) { fail :bad_format(problem) }
   Field {
@@ -135,6 +139,7 @@ pub fn Field.type_key(edit self, key: Char) fails Refusal {
   }
 
   claim if fails { identical(self, old self) }
+  claim @has_recorded(old self, :key)
 
   symbol = @format.symbol_for(key) else fail :unexpected_key(key)
   earlier = @entry
@@ -155,6 +160,7 @@ pub fn Field.paste(edit self, text: Str) fails Refusal {
   }
 
   claim if fails { identical(self, old self) }
+  claim @has_recorded(old self, :single)
 
   @paste_symbols(reading_for(@entry, text, @format))
 }
@@ -174,6 +180,7 @@ pub fn Field.paste_amount(edit self, reading: Amount) fails Refusal {
   }
 
   claim if fails { identical(self, old self) }
+  claim @has_recorded(old self, :single)
 
   @paste_symbols(reading.text())
 }
@@ -188,6 +195,7 @@ pub fn Field.delete(edit self, motion: Motion) {
 
   claim @entry.symbols.bytes == before.symbols.bytes[..start] + before.symbols.bytes[end..]
   claim @entry.anchor == start and @entry.caret == start
+  claim @has_recorded(old self, :deletion)
 
   earlier = @entry
   @entry.delete(motion)
@@ -208,6 +216,8 @@ pub fn Field.move(edit self, motion: Motion, is_selecting: Bool = false) {
     else => before.reach(motion)
   }
 
+  claim @has_only_ended_run_if_moved(old self)
+
   selection = @selection()
   @entry.move(motion, is_selecting)
   @end_run_if_moved(selection)
@@ -217,6 +227,7 @@ pub fn Field.move(edit self, motion: Motion, is_selecting: Bool = false) {
 // offset will do: each end keeps the digits that lie before it.
 pub fn Field.select(edit self, anchor: Int, caret: Int) {
   claim @entry.symbols == old @entry.symbols
+  claim @has_only_ended_run_if_moved(old self)
   claim if (old self).view() returns view {
     digits_in(@entry.symbols.bytes[..@entry.anchor]) == @digits_before(view.text, anchor)
       and digits_in(@entry.symbols.bytes[..@entry.caret]) == @digits_before(view.text, caret)
@@ -233,6 +244,7 @@ pub fn Field.select(edit self, anchor: Int, caret: Int) {
 pub fn Field.select_all(edit self) {
   claim @entry.symbols == old @entry.symbols
   claim @entry.anchor == 0 and @entry.caret == @entry.symbols.size
+  claim @has_only_ended_run_if_moved(old self)
 
   selection = @selection()
   @entry.select(0, @entry.symbols.size)
@@ -241,7 +253,7 @@ pub fn Field.select_all(edit self) {
 
 // Empties the field for another record, so it forgets all that could be undone or redone.
 pub fn Field.clear(edit self) {
-  claim @entry.symbols.is_empty()
+  claim @entry.symbols.is_empty() and @is_just_loaded()
 
   @entry = Entry.new(@entry.places)
   @finish_load()
@@ -251,6 +263,7 @@ pub fn Field.clear(edit self) {
 // doesn't apply the range.
 pub fn Field.set_value(edit self, value: Amount) fails Refusal {
   claim if succeeds { @value() is some(shown) and shown.is_same_number(value) }
+  claim if succeeds { @is_just_loaded() }
   claim if fails { value.places > @entry.places and identical(self, old self) }
 
   scaled = value.with_places(@entry.places) else fail :too_many_places
@@ -275,6 +288,14 @@ pub fn Field.commit(edit self) -> Commit {
     :clamped(value, typed) => @entry.spells(value) and before.spells(typed)
   }
 
+  // It's a change only if it clamps. Either way, it's what a revert goes back to.
+  claim @settled == @entry and @history.run is none
+  claim if result is :clamped(_, _) {
+    @history.adds_change(old @history, before) and @history.future.is_empty()
+  } else {
+    @history.past == old @history.past and @history.future == old @history.future
+  }
+
   typed = @value() else {
     @entry = Entry.new(@entry.places)
     @settle()
@@ -294,6 +315,7 @@ pub fn Field.commit(edit self) -> Commit {
 pub fn Field.step(edit self, direction: Direction, count: Size = 1) {
   claim @entry.has_number()
   claim (old @range).is_nearest(@entry.units(), (old self).units_stepped(direction, count))
+  claim @has_recorded(old self, :single)
 
   @take_steps(direction, count, :single)
 }
@@ -307,6 +329,7 @@ pub fn Field.press(edit self, direction: Direction, now: MonotonicTime) {
     @entry.has_number()
       and @range.is_nearest(@entry.units(), (old self).units_stepped(direction, 1))
       and @hold == Hold { direction, pressed_at: now, counted: 0s }
+      and @has_recorded(old self, :press)
   }
 
   if @hold?.direction == direction { return }
@@ -318,6 +341,7 @@ pub fn Field.press(edit self, direction: Direction, now: MonotonicTime) {
 // Takes the steps of a hold that have come due. Call it on every frame, or at `next_tick()`.
 pub fn Field.tick(edit self, now: MonotonicTime) {
   claim @entry == old @entry or (@entry.has_number() and (old @range).has(@entry.units()))
+  claim @has_recorded(old self, :repeat)
 
   // It takes all the steps that have come due since the last one, however late it is.
   claim if (old self).steps_owed(now) <= 0 { identical(self, old self) }
@@ -354,6 +378,7 @@ pub fn Field.next_tick(self) -> MonotonicTime? {
 pub fn Field.release(edit self, now: MonotonicTime? = none) {
   claim @hold is none
   claim if now is none { identical(@entry, old @entry) }
+  claim @has_recorded(old self, :repeat)
 
   if now is some(time) { @tick(time) }
   @hold = none
@@ -362,6 +387,16 @@ pub fn Field.release(edit self, now: MonotonicTime? = none) {
 // Takes back the latest change, and shows the text, the caret and the selection as they were just
 // before it. Returns false, and changes nothing, if there's none. Otherwise it ends a hold.
 pub fn Field.undo(edit self) -> ignorable Bool {
+  claim result == (old self).can_undo()
+  claim if result {
+    @history.past + [@entry] == old @history.past
+      and @history.future == old @history.future + [old @entry]
+      and @history.run is none
+      and @hold is none
+  } else {
+    identical(self, old self)
+  }
+
   if not @history.undo(edit @entry) { return false }
   @hold = none
   true
@@ -370,6 +405,16 @@ pub fn Field.undo(edit self) -> ignorable Bool {
 // Shows the text, the caret and the selection as they were just before the latest undo. Returns
 // false, and changes nothing, if there's none or a change has come since. Otherwise it ends a hold.
 pub fn Field.redo(edit self) -> ignorable Bool {
+  claim result == (old self).can_redo()
+  claim if result {
+    @history.future + [@entry] == old @history.future
+      and @history.past == old @history.past + [old @entry]
+      and @history.run is none
+      and @hold is none
+  } else {
+    identical(self, old self)
+  }
+
   if not @history.redo(edit @entry) { return false }
   @hold = none
   true
@@ -379,6 +424,15 @@ pub fn Field.redo(edit self) -> ignorable Bool {
 // Returns false, and changes nothing, if that's already the text. Otherwise it ends a hold, and is
 // a change that can be undone.
 pub fn Field.revert(edit self) -> ignorable Bool {
+  claim result == (old self).can_revert()
+  claim @entry.symbols == @settled.symbols and @has_recorded(old self, :single)
+  claim result == (@entry.symbols != old @entry.symbols)
+  claim if result {
+    @entry.caret == @entry.symbols.size and @entry.anchor == @entry.caret and @hold is none
+  } else {
+    identical(self, old self)
+  }
+
   if not @can_revert() { return false }
   earlier = replace(edit @entry, @settled)
   @entry.move(:end, false)
@@ -416,6 +470,22 @@ spec fn Field.digits_before(self, text: [u8], offset: Int) -> [u8] {
   digits_in(text[..max(min(offset, text.size - @format.suffix.size), 0)])
 }
 
+// The history has taken in whatever that cause has done to the entry since `before`.
+spec fn Field.has_recorded(self, before: Field, cause: Cause) -> Bool {
+  @history.is_after(before.history, before.entry, @entry, cause)
+}
+
+spec fn Field.has_only_ended_run_if_moved(self, before: Field) -> Bool {
+  @history.past == before.history.past
+    and @history.future == before.history.future
+    and @history.run == if @entry == before.entry { before.history.run } else { none }
+}
+
+// Nothing is left of any earlier entry.
+spec fn Field.is_just_loaded(self) -> Bool {
+  @history.past.is_empty() and @history.future.is_empty() and @settled == @entry and @hold is none
+}
+
 fn reading_for(entry: Entry, text: Str, format: Format) -> Text fails Refusal {
   read_paste(text, format, entry.places, entry.has_unselected_digit())
 }
@@ -430,6 +500,7 @@ fn Field.paste_symbols(edit self, symbols: Str) fails Refusal {
   }
 
   claim if fails { identical(self, old self) }
+  claim @has_recorded(old self, :single)
 
   earlier = @entry
 
