@@ -45,15 +45,7 @@ pub type Field {
   claim @history.has_places(@entry.places) and @settled.places == @entry.places
 
   // The range, the step, the format, the places and the speeds stay as the options gave them.
-  claim every method {
-    identical(self, Field {
-      ..old self,
-      entry: @entry,
-      hold: @hold,
-      history: @history,
-      settled: @settled,
-    }) and @entry.places == old @entry.places
-  }
+  claim every method { @has_options_of(old self) }
 
   // Only a commit or a load alters what a revert goes back to.
   claim every pub method except [commit, set_value, clear] { @settled == old @settled }
@@ -447,6 +439,16 @@ pub fn Field.can_redo(self) -> Bool { not @history.future.is_empty() }
 
 // Says whether the text differs from what the last commit or load left.
 pub fn Field.can_revert(self) -> Bool { @entry.symbols != @settled.symbols }
+
+internal spec fn Field.has_options_of(self, other: Field) -> Bool {
+  identical(self, Field {
+    ..other,
+    entry: @entry,
+    hold: @hold,
+    history: @history,
+    settled: @settled,
+  }) and @entry.places == other.entry.places
+}
 
 spec fn Field.is_key_for(self, key: Char, symbol: u8) -> Bool {
   if symbol == '.' { key == @format.decimal_separator } else { Int(key) == symbol }
