@@ -39,6 +39,12 @@ pub fn hold_button(
     field.tick(now)
   }
 
+  // The steps that are still owed make up the whole distance. Saying so keeps the proof quick.
+  prove if field.hold is some(hold) {
+    owed = before.pace.steps_due(held_for) - before.pace.steps_due(hold.counted)
+    field.units_stepped(direction, owed) == units_unlimited(before, direction, held_for)
+  }
+
   field.release(released_at)
 }
 
