@@ -114,11 +114,7 @@ pub fn undo_and_redo(edit field: Field, motions: [(Motion, Bool)]) {
   claim field.view() == before.view()
 
   field.undo()
-  for (motion, is_selecting) in motions {
-    invariant field.history.future == before.history.future + [before.entry]
-
-    field.move(motion, is_selecting)
-  }
+  for (motion, is_selecting) in motions { field.move(motion, is_selecting) }
 
   field.redo()
 }
