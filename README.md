@@ -28,7 +28,7 @@ fn main() {
 }
 ```
 
-[demo/main.stet](demo/main.stet) is a longer session, with a held button. Run it with `stet run demo/main.stet`.
+[demo/main.stet](demo/main.stet) is a longer session, with a held button, undo, redo and Escape. Run it with `stet run demo/main.stet`.
 
 ## Calls
 
@@ -42,7 +42,8 @@ fn main() {
 | One step, or a page of them | `step(:up)`, `step(:down, 10)` |
 | A stepper button is held | `press(:up, now)`, then `tick(now)` on each frame or at `next_tick()`, then `release(now)` |
 | Enter, or focus leaves | `commit()` |
-| Loading a value | `set_value(amount)`, `clear()` |
+| Undo, Redo, Escape | `undo()`, `redo()`, `revert()`. `can_undo()`, `can_redo()` and `can_revert()` say beforehand whether each has anything to do |
+| Loading another record | `set_value(amount)`, `clear()` |
 | After any of those | `view()`, which has `text`, `caret`, `anchor` and `value` |
 
 The caret and the anchor are byte offsets into the text, so `view.text[..view.caret]` is what lies before the caret. `value` is none for an entry with no digit, such as a lone minus, and may be out of range until it's committed.
@@ -50,6 +51,40 @@ The caret and the anchor are byte offsets into the text, so `view.text[..view.ca
 For a held button to go as far on a slow machine as on a fast one, give `press` and `release` the times of the events themselves, and don't tick with a time later than an event that you haven't passed in yet. `release(now)` takes the steps that came due after the last tick. A plain `release()` drops them, which suits a canceled gesture. So do an edit and a commit, and `step` goes ahead of them, so if one of those comes during a hold, call `tick(now)` before it.
 
 A value is an `Amount`, an exact decimal of any size. `amount.to<Usd>()` and `Amount.of(price)` convert to and from your own Decimal types, and `"{amount}"` and `Amount.read(text)` to and from plain text. `==` compares the places too, so 1.5 isn't equal to 1.50.
+
+## Undo, redo and Escape
+
+The field rewrites its text, so turn the text box's own undo off, and pass these on instead. Each call returns whether it did anything, and none of them commits.
+
+```stet
+type Shortcut = undo | redo | escape
+
+// Returns true if the dialog should close, which is on an Escape that the field didn't use.
+fn on_shortcut(edit field: Field, shortcut: Shortcut) -> Bool {
+  match shortcut {
+    :undo => field.undo()
+    :redo => field.redo()
+    :escape => return not field.revert()
+  }
+
+  false
+}
+
+data Controls { is_undo_enabled: Bool, is_redo_enabled: Bool, is_edited: Bool }
+
+// Draw these with the view, after each event.
+fn controls(field: Field) -> Controls {
+  Controls {
+    is_undo_enabled: field.can_undo(),
+    is_redo_enabled: field.can_redo(),
+    is_edited: field.can_revert(),
+  }
+}
+```
+
+`undo` takes back the latest of up to 100 changes, with its caret and selection. A run of keys, a run of deletions or a held button is one change. `revert` goes back to the text that the last commit or load left, and can itself be undone. [NOTES.md](NOTES.md) has the exact rules.
+
+`set_value` and `clear` mean that the field now shows another record, so they forget all that could be undone or redone. Don't call `set_value` to hand the field back the value that it has just committed.
 
 ## Options
 
@@ -99,12 +134,22 @@ These hold for every call that returns. The *entry* is the number as plain text,
 - A reading that's picked in place of the whole entry becomes the value, with its sign, or is refused. It's taken if it has no more places than the field. The same goes for `set_value`.
 - One to three digits that don't start with 0, a `.` or `,`, and three more digits are never read as a fraction unasked. They're refused as ambiguous, unless the mark is the field's group separator and the field has fewer than three places. Splitting a paste into those parts, and the two readings that are shown, are only tested.
 - If a paste's only mark is the field's group separator, with more than zeros before it and three or more digits after it, it's never read as a fraction unasked. Where that mark is `.` or `,` and no digits stay in the entry, it's either read as a whole number, or refused with that number and the fraction, both with its sign. Here too, splitting the paste into those parts is only tested.
+- Beside digits that stay in the entry, a paste with a dot that may belong to the prefix is refused as not a number. Finding that dot, and those digits, is only tested.
 - A refused key, paste or `set_value` changes nothing.
 
 **Committing and stepping**
 - Committing leaves a number that's in range unchanged. It moves any other to the nearest limit, and says so.
 - `step` moves the number by exactly that many steps, or to the nearest limit if that would be out of range. So does `tick`, with all the steps that have come due.
 - After a `press` that starts a hold, any ticks that are no later than the release, and `release(now)`, with no other call between them, the number depends on how long the button was held and not on the ticks. It has taken one step and then every repeat that the speeds give, up to a limit. See [proved.stet](proved.stet).
+
+**Undo, redo and revert**
+- A key, a deletion, a paste, a picked reading, a step, a tick, a release, a revert, or a press while no button is held, is a change exactly if it alters the entry's text. One that does drops what could be redone, and either goes on with a run of its own kind or keeps the text, caret and selection that it found, along with the 99 changes before it. One that doesn't leaves undo, redo and the run as they were.
+- A commit is a change exactly if it clamps. It ends a run, and so do an undo, a redo and a move that takes the caret or the selection somewhere else.
+- `undo` brings back just what the latest change kept, so after a run of keys the view is the same as before the first that altered the text. `redo` brings back the view from just before the undo, even if the caret has moved since.
+- If a hold like the one above moves the number, it's one change, which kept what was there before the press, whatever the ticks were.
+- `revert` brings back the text that the last commit or load left, or an empty field if there has been neither, with the caret at its end and nothing selected.
+- Each of the three returns what its `can_` call said. If that's false it changes nothing, and otherwise it ends a hold.
+- Two fields with the same options are identical once they've loaded the same value, or been cleared, so nothing from before a load can come back.
 
 ## What's only tested
 
@@ -113,7 +158,7 @@ These hold for every call that returns. The *entry* is the number as plain text,
 - Where the sign, separators and affixes are written, and which side of the sign or the decimal separator a click lands on.
 - Other keys, such as another script's digits, which refusal is given, and when zeros make way for a digit.
 - How a finished number is tidied, and where the caret goes after a commit or a step.
-- `next_tick`, that an edit or a commit ends a hold, and that pressing the other button takes the steps that were due.
+- `next_tick`, that an edit or a commit ends a hold, and that pressing the other button takes the steps that were due, as part of the first hold's change, and then begins a new one.
 - Which options `Field.new` accepts, and the conversions to and from your own Decimals.
 - That no call panics. Some indexes and sizes are checked at run time.
 

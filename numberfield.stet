@@ -312,9 +312,9 @@ pub fn Field.step(edit self, direction: Direction, count: Size = 1) {
   @take_steps(direction, count, :single)
 }
 
-// Takes one step and starts a hold, which lasts until `release`, an edit or a commit, or until a
-// repeat is stopped by a limit. Pressing the held button again does nothing, so a keyboard's own
-// repeats can be passed straight in.
+// Takes one step and starts a hold, which lasts until `release`, an edit, a commit, an undo, a redo
+// or a revert, or until a repeat is stopped by a limit. Pressing the held button again does
+// nothing, so a keyboard's own repeats can be passed straight in.
 pub fn Field.press(edit self, direction: Direction, now: MonotonicTime) {
   claim if (old @hold)?.direction == direction { identical(self, old self) }
   claim if old @hold is none {

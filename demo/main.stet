@@ -8,6 +8,7 @@ fn main() {
   type_a_price(edit field)
   paste_prices(edit field)
   hold_the_up_button(edit field)
+  take_it_back(edit field)
 }
 
 fn draw(event: Str, field: Field) {
@@ -82,4 +83,13 @@ fn hold_the_up_button(edit field: Field) {
 
   field.release(start + 8.5s)
   draw("released at 8.5s", field)
+}
+
+fn take_it_back(edit field: Field) {
+  field.undo()
+  draw("undo", field)
+  field.redo()
+  draw("redo", field)
+  while field.revert() { draw("escape", field) }
+  Console.print("{"escape".pad_end(20)}not used, so the dialog closes")
 }

@@ -9,3 +9,21 @@ test "twenty thousand digits can be pasted, edited, stepped and committed" {
   expect field.view().text == "100{",000".repeat(6_666)}.00"
   expect field.commit() is :accepted(value) and value.text() == "1{"0".repeat(20_000)}.00"
 }
+
+test "a hundred changes to twenty thousand digits can be undone, redone and reverted" {
+  var field = Field.new()
+  field.paste("9".repeat(20_000))
+  _ = field.commit()
+  field.move(:end)
+  committed = field.view()
+  field.move(:start)
+  first = field.view()
+  for _ in 0..100 { field.paste("1") }
+  last = field.view()
+
+  for _ in 0..100 { expect field.undo() }
+  expect field.view() == first and not field.can_undo()
+  for _ in 0..100 { expect field.redo() }
+  expect field.view() == last
+  expect field.revert() and field.view() == committed
+}
