@@ -370,6 +370,12 @@ pub fn Field.next_tick(self) -> MonotonicTime? {
 pub fn Field.release(edit self, now: MonotonicTime? = none) {
   claim @hold is none
   claim if now is none { identical(@entry, old @entry) }
+  claim if now is some(time) and (old self).steps_owed(time) <= 0 { @entry == old @entry }
+  claim if now is some(time) and old @hold is some(held) and (old self).steps_owed(time) > 0 {
+    wanted = (old self).units_stepped(held.direction, (old self).steps_owed(time))
+    @entry.has_number() and @range.is_nearest(@entry.units(), wanted)
+  }
+
   claim @has_recorded(old self, :repeat)
 
   if now is some(time) { @tick(time) }
@@ -540,6 +546,9 @@ fn Field.units_after(self, direction: Direction, count: Integer) -> Integer {
 }
 
 fn Field.change_to(edit self, units: Integer, cause: Cause) {
+  claim @entry.has_number() and @entry.units() == units.value()
+  claim @has_recorded(old self, cause)
+
   earlier = @entry
   @show(units)
   @history.record(earlier, @entry, cause)
