@@ -1,7 +1,8 @@
 # Notes
 
 ## Open questions
-- **Is a run that ends with the text it began with a change?** Selecting `12` and typing `12` counts as one, since each key altered the text. So it drops what could have been redone, and its undo brings back only the selection. It could be forgotten instead, so that undo goes straight to the change before it.
+- **Is `100,-` a negative amount?** It has a minus after the number, but it's also how much of Europe writes a price with no cents. So by rule 3, `100,-` and `100.-` are refused with 100 and -100, unless the dash is part of the field's own suffix. They could be taken as -100 unasked instead.
+- **Should a field whose own affixes look like a sign ask?** With the suffix `-`, `5-` is the field's own text for 5, and so is `(5)` with the prefix `(` and the suffix `)`. Both are taken as 5, though a ledger would mean -5.
 
 ## Rules that must always hold
 1. When separators move, the same digits stay before my caret.
@@ -14,6 +15,8 @@
 8. Undo shows exactly what I saw before the change, and redo exactly what I saw before the undo, with the same caret, selection and value.
 9. After a load, no undo, redo or revert brings back anything from before it.
 10. If nothing but ticks came during a hold, one undo takes back all of it, on a slow machine as on a fast one.
+11. A negative amount that I paste never loses its sign.
+12. A paste with two signs is never taken.
 
 ## Other rules
 Options
@@ -34,7 +37,10 @@ Pasting
 - If a paste's only mark is the field's group separator, with three or more digits after it, it's never taken for a fraction unasked. Where it could be one, `1000,000` is refused with 1000000 and 1000.000, whatever the places are. The exception has only zeros before the mark: `0,500` by itself is only ever a fraction.
 - Beside digits that stay in the entry, a paste may be a piece of a longer number. There it's refused as not a number if its only mark is the field's group separator and it isn't a whole number's grouping, as with `000,000`, `2,3` or `1000,000`. An ambiguous one that starts with 0 or with a dot right after the prefix, or ends in a separator, is refused as not a number, with no readings, since picking one would lose or add a zero or a point.
 - A separator at the very end of a paste may be punctuation, so it settles no doubt: `1.234,` is as ambiguous as `1.234`.
-- A paste may have a leading sign and the field's own affixes. Other currencies, exponents, parentheses, and tabs or line breaks between digits are refused.
+- A paste may have the field's own affixes, once each, and one sign: a leading plus or minus, a minus after the number, or a pair of round brackets around it. Each affix may be inside or outside the sign, and spaces beside the sign don't matter. Brackets or a minus after the number give the answer that a leading minus would.
+- A second sign, a plus after the number, a bracket without its partner and a pair with no digit inside are refused as not a number. So are other currencies, exponents, and tabs or line breaks between digits.
+- A minus after a tab or a line break isn't the sign of the number before it, since a spreadsheet shows a zero in the next cell as a dash. That paste is refused as not a number.
+- A minus or a bracket that can be read as part of the field's own affix isn't a sign. With the suffix `,-`, `5,-` is 5, and `5-,-`, `5,--` and `(5,-)` are -5.
 - Direction marks and zero-width spaces in a paste are ignored. A hidden character that may change the number, such as a soft hyphen or a right-to-left override, is refused.
 - A dot right after the field's prefix may belong to it, unless the prefix itself ends in a dot. So `Rs.500`, `₹.500` and `$.50` are never taken for a half unasked, though `$ .50` and `.50` are. A prefix of only spaces or direction marks counts as none.
 - Zeros beyond the field's places are dropped, and any other digit there is refused.
@@ -47,7 +53,7 @@ Committing and stepping
 
 Undo, redo and revert
 - Only what alters the text is a change. A key, deletion, paste or step that leaves the text as it was isn't one, even if it moves the caret, so it neither starts nor ends a run, and leaves redo as it was.
-- A run of typed keys is one change, and so is a run of deletions in either direction. Each paste, picked reading, call to `step` and revert is a change of its own.
+- A run of typed keys is one change, and so is a run of deletions in either direction. A run that ends with the text it began with is still a change. Each paste, picked reading, call to `step` and revert is a change of its own.
 - A held button is one change. If the other button is pressed, the steps that were due belong to the first hold, and a new change begins.
 - A commit is a change only if it clamps. One that tidies or clears the entry leaves redo as it was.
 - A run, or a hold's change, ends at a change of another kind, a commit, an undo or a redo, or when I move the caret or the selection somewhere else. Nothing else breaks it. If the button is still held after a `step` or a move, its later repeats are a new change.
