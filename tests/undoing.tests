@@ -116,6 +116,14 @@ test "a key that leaves the text as it was isn't a change" {
   expect undos(field) == ["$12.0|0"]
 }
 
+test "a run that ends with the text it began with is still a change" {
+  var field = loaded("7")
+  field.select_all()
+  type_keys(edit field, "7.00")
+  expect marked(field) == "$7.00|" and field.can_undo()
+  expect undos(field) == ["$[7.00]"]
+}
+
 test "redo shows what was there before the undo, and is itself a new change" {
   var field = typed("12", price)
   field.step(:up)
