@@ -146,14 +146,24 @@ pub fn without_spare_zeros(symbols: Str, places: Size) -> Text {
 }
 
 // Takes off the sign and the field's own affixes. Any other affix is left in, to be refused,
-// because it may change the meaning, as in "5k", "(5)" or another currency.
+// because it may change the meaning, as in "5k" or another currency.
 fn scan(text: Str, format: Format) -> Numeral? {
   trimmed = without_hints(text)
   (outer_sign, unsigned) = unicode.split_prefix_where(trimmed, is_sign)
   (affixed, prefix) = (unicode.trim(unsigned), without_hints(format.prefix))
-  inside = affixed.trim_prefix(prefix).trim_suffix(without_hints(format.suffix))
-  (inner_sign, body) = unicode.split_prefix_where(unicode.trim(inside), is_sign)
-  signs = (outer_sign + inner_sign).char_list()
+  (unprefixed, suffix) = (affixed.trim_prefix(prefix), without_hints(format.suffix))
+  inside = unicode.trim(unprefixed.trim_suffix(suffix))
+  (inner_sign, rest) = unicode.split_prefix_where(inside, is_sign)
+  var signs = (outer_sign + inner_sign).char_list(), body = rest
+  if without_ledger_sign(rest) is some(negated) {
+    signs.push('-')
+
+    // An affix that wasn't outside this sign may be inside it.
+    body = unicode.trim(negated)
+    if not affixed.starts_with(prefix) { body = body.trim_prefix(prefix) }
+    if not unprefixed.ends_with(suffix) { body = body.trim_suffix(suffix) }
+  }
+
   if signs.size > 1 { return none }
 
   var runs: List<Text> = [""], marks = List<Char>()
@@ -170,6 +180,9 @@ fn scan(text: Str, format: Format) -> Numeral? {
   has_prefix_dot = could_take_dot(prefix) and affixed.starts_with("{prefix}.")
   Numeral { sign: if signs.any(is_minus) { "-" } else { "" }, runs, marks, has_prefix_dot }
 }
+
+// Returns the "5" of "(5)", or none for text that isn't negative in that way.
+fn without_ledger_sign(text: Str) -> Str? { text.strip_prefix("(")?.strip_suffix(")") }
 
 // Drops the spaces around some text, and the hints that programs hide in it. Any other hidden
 // character is left in, to be refused, since a soft hyphen may have been shown as a minus.

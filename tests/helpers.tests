@@ -39,6 +39,14 @@ pub fn shown(field: Field) -> Text {
   "{view.text[..view.caret]}|{view.text[view.caret..]}"
 }
 
+// Returns the field's text, with [ ] around the selection, or else a | at the caret.
+pub fn marked(field: Field) -> Text {
+  view = field.view()
+  (start, end) = (min(view.anchor, view.caret), max(view.anchor, view.caret))
+  if start == end { return shown(field) }
+  "{view.text[..start]}[{view.text[start..end]}]{view.text[end..]}"
+}
+
 // Writes whole digits in groups, counted from the right. Leading zeros join the first group.
 pub fn grouped(whole: Str, separator: Char, sizes: [Int]) -> Text {
   var head = whole, tail = "", left = sizes

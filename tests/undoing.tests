@@ -1,5 +1,5 @@
 import numberfield { Field, Options }
-import ./helpers { amount, at, dollars, german, shown, tick_regularly, typed }
+import ./helpers { amount, at, dollars, german, marked, shown, tick_regularly, typed }
 
 const price = Options { format: dollars }
 
@@ -11,14 +11,6 @@ fn loaded(number: Str, options: Options = price) -> Field {
 
 fn type_keys(edit field: Field, keys: Str) {
   for key in keys.chars { field.type_key(key) }
-}
-
-// Returns the field's text, with [ ] around the selection, or else a | at the caret.
-fn marked(field: Field) -> Text {
-  view = field.view()
-  (start, end) = (min(view.anchor, view.caret), max(view.anchor, view.caret))
-  if start == end { return shown(field) }
-  "{view.text[..start]}[{view.text[start..end]}]{view.text[end..]}"
 }
 
 // Returns what each undo would show, until there's nothing left to undo.

@@ -1,0 +1,66 @@
+// Pastes of negative amounts as spreadsheets and bank statements write them.
+
+import numberfield { Field, Format, Options, Refusal }
+import ./helpers { amount, dollars, german, marked, shown, typed }
+
+fn after_paste(text: Str, format: Format = dollars) -> Field {
+  var field = Field.new(Options { format })
+  field.paste(text)
+  field
+}
+
+test "brackets are a minus, with the prefix inside or outside them" {
+  field = after_paste(each("(1,234.50)", "($1,234.50)", "$ ( 1,234.50 )", " ( $ 1,234.50)\r\n"))
+  expect shown(field) == "-$1,234.50|" and field.value() == amount("-1234.50")
+  expect shown(after_paste("(75)")) == "-$75|"
+  expect after_paste("(1.2345)") fails :too_many_places
+}
+
+test "the suffix may be inside or outside the brackets" {
+  expect shown(after_paste(each("(1.234,50 €)", "(1.234,50) €"), german)) == "-1.234,50| €"
+}
+
+test "brackets with another sign are refused" {
+  expect after_paste(
+    each("(-5)", "-(5)", "(5)-", "(5-)", "(+5)", "+(5)", "((5))", "($(5))")
+  ) fails :not_a_number
+}
+
+test "brackets that aren't a pair around the number are refused" {
+  expect after_paste(
+    each("(5", "5)", ")5(", "()", "($)", "(.)", "(5)0", "($)5", "[5]")
+  ) fails :not_a_number
+}
+
+test "an affix can't be both inside and outside the brackets" {
+  expect after_paste("$($5)") fails :not_a_number
+  expect after_paste("(5 €) €", german) fails :not_a_number
+}
+
+test "brackets in the field's own affixes aren't a sign" {
+  net = Format { prefix: "(US) ", suffix: " (net)" }
+  expect after_paste("(US) 5 (net)", net).value() == amount("5.00")
+  expect after_paste(each("(5)", "(US) (5) (net)", "((US) 5 (net))"), net).value()
+    == amount("-5.00")
+  expect after_paste("(5)", Format { prefix: "(", suffix: ")" }).value() == amount("5.00")
+}
+
+test "a paste in brackets is clamped only by a commit, and each can be undone" {
+  var field = Field.new(Options { format: dollars, min: "0" })
+  field.set_value(amount("20"))
+  field.select_all()
+  field.paste("(45.10)")
+  expect marked(field) == "-$45.10|"
+  expect field.commit() == :clamped(amount("0.00"), amount("-45.10"))
+  expect marked(field) == "$0.00|"
+  for expected in ["-$45.10|", "$[20.00]"] { expect field.undo() and marked(field) == expected }
+}
+
+test "brackets can only be pasted at the start, and can't be typed" {
+  var field = typed("12", Options { format: dollars })
+  expect field.paste("(5)") fails :misplaced_minus
+  expect field.type_key('(') fails :unexpected_key('(')
+  field.move(:start)
+  field.paste("(5)")
+  expect shown(field) == "-$5|12"
+}
