@@ -181,8 +181,19 @@ fn scan(text: Str, format: Format) -> Numeral? {
   Numeral { sign: if signs.any(is_minus) { "-" } else { "" }, runs, marks, has_prefix_dot }
 }
 
-// Returns the "5" of "(5)", or none for text that isn't negative in that way.
-fn without_ledger_sign(text: Str) -> Str? { text.strip_prefix("(")?.strip_suffix(")") }
+// Returns the "5" of "(5)" or "5-", or none for text that isn't negative in either way.
+fn without_ledger_sign(text: Str) -> Str? {
+  if text.strip_prefix("(")?.strip_suffix(")") is some(inside) { return inside }
+
+  var rest = text
+  if not is_minus(try rest.next_back()) { return none }
+
+  // A dash in the next cell or on the next line is how a spreadsheet shows a zero.
+  (_, gap) = unicode.split_suffix_where(rest, c => c.is_space())
+  if gap.chars.any(is_tab_or_line_break) { none } else { rest }
+}
+
+fn is_tab_or_line_break(c: Char) -> Bool { c is '\t'..='\r' | '\u{85}' | '\u{2028}' | '\u{2029}' }
 
 // Drops the spaces around some text, and the hints that programs hide in it. Any other hidden
 // character is left in, to be refused, since a soft hyphen may have been shown as a minus.

@@ -64,3 +64,43 @@ test "brackets can only be pasted at the start, and can't be typed" {
   field.paste("(5)")
   expect shown(field) == "-$5|12"
 }
+
+test "any kind of minus may come after the number" {
+  field = after_paste(each("1,234.50-", "$1,234.50 -", "1,234.50\u{a0}-\r\n"))
+  expect shown(field) == "-$1,234.50|" and field.value() == amount("-1234.50")
+  for minus in "-\u{2212}\u{2013}\u{ff0d}".chars {
+    expect shown(after_paste("75{minus}")) == "-$75|"
+  }
+}
+
+test "the minus may come before or after the suffix" {
+  expect shown(after_paste(each("1.234,50- €", "1.234,50 €-"), german)) == "-1.234,50| €"
+  expect after_paste("5 €- €", german) fails :not_a_number
+}
+
+test "a second sign, a plus after the number and a minus inside it are refused" {
+  expect after_paste(
+    each("-5-", "+5-", "$-5-", "5--", "5- -", "5+", "5-6", "$-", "5-$")
+  ) fails :not_a_number
+}
+
+test "a dash in the next cell or on the next line isn't the number's sign" {
+  expect after_paste("5{each("\t", " \t ", "\n", "\r\n", "\u{2028}")}-") fails :not_a_number
+  expect after_paste(each("5 €\t-", "5\t- €"), german) fails :not_a_number
+}
+
+test "a dash in the field's own suffix isn't a sign" {
+  kroner = Format { ..german, suffix: ",-" }
+  expect shown(after_paste("5,-", kroner)) == "5|,-"
+  expect shown(after_paste(each("-5,-", "5-", "5-,-", "5,--", "(5,-)", "(5),-"), kroner)) == "-5|,-"
+  expect after_paste("5-", Format { suffix: "-" }).value() == amount("5.00")
+}
+
+test "a minus after the number can only be pasted at the start, and can't be typed" {
+  var field = typed("12", Options { format: dollars })
+  expect field.paste("5-") fails :misplaced_minus
+  expect field.type_key('-') fails :misplaced_minus
+  field.move(:start)
+  field.paste("5-")
+  expect shown(field) == "-$5|12"
+}

@@ -183,7 +183,6 @@ test "text that might mean something else is refused" {
     "five",
     "5k",
     "€5",
-    "5-",
     "1e3",
     "1-2",
     "--5",
