@@ -16,6 +16,9 @@ type Numeral {
 
   // It starts with a dot that may belong to the prefix, as in "Rs.500".
   has_prefix_dot: Bool,
+
+  // Its minus comes after it, with no suffix between them.
+  ends_in_dash: Bool,
 } where runs.size == marks.size + 1 and (not has_prefix_dot or runs[0].is_empty())
 
 // Returns the symbols of the text's only plausible reading. They keep their zeros, since "000" may
@@ -76,6 +79,12 @@ fn Numeral.read_alone(self, format: Format, places: Size) -> Text fails Refusal 
 
   // A point with no digit after it may be a full stop or a list's comma, so it settles no doubt.
   if reading.ends_with(".") { _ = @without_last_mark().only_reading(format, places) }
+
+  // "100,-" may be a price with no cents, and not a negative amount.
+  if reading.ends_with(".") and @ends_in_dash {
+    fail :ambiguous(amount_of(reading.trim_prefix("-")), amount_of(reading))
+  }
+
   reading
 }
 
@@ -154,7 +163,7 @@ fn scan(text: Str, format: Format) -> Numeral? {
   (unprefixed, suffix) = (affixed.trim_prefix(prefix), without_hints(format.suffix))
   inside = unicode.trim(unprefixed.trim_suffix(suffix))
   (inner_sign, rest) = unicode.split_prefix_where(inside, is_sign)
-  var signs = (outer_sign + inner_sign).char_list(), body = rest
+  var signs = (outer_sign + inner_sign).char_list(), body = rest, ends_in_dash = false
   if without_ledger_sign(rest) is some(negated) {
     signs.push('-')
 
@@ -162,6 +171,7 @@ fn scan(text: Str, format: Format) -> Numeral? {
     body = unicode.trim(negated)
     if not affixed.starts_with(prefix) { body = body.trim_prefix(prefix) }
     if not unprefixed.ends_with(suffix) { body = body.trim_suffix(suffix) }
+    ends_in_dash = not rest.ends_with(")") and body == unicode.trim(negated)
   }
 
   if signs.size > 1 { return none }
@@ -178,7 +188,8 @@ fn scan(text: Str, format: Format) -> Numeral? {
 
   if runs.all(run => run.is_empty()) { return none }
   has_prefix_dot = could_take_dot(prefix) and affixed.starts_with("{prefix}.")
-  Numeral { sign: if signs.any(is_minus) { "-" } else { "" }, runs, marks, has_prefix_dot }
+  sign = if signs.any(is_minus) { "-" } else { "" }
+  Numeral { sign, runs, marks, has_prefix_dot, ends_in_dash }
 }
 
 // Returns the "5" of "(5)" or "5-", or none for text that isn't negative in either way.

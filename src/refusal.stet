@@ -2,7 +2,8 @@
 
 import ./amount { Amount }
 
-// `:ambiguous` holds a paste read as a whole number, and then as one with a fraction.
+// `:ambiguous` holds a paste read as a whole number, and then as one with a fraction. For a price
+// such as "100,-", it holds the positive number and then the negative one.
 pub type Refusal =
   | unexpected_key(Char)
   | misplaced_minus

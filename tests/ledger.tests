@@ -104,3 +104,27 @@ test "a minus after the number can only be pasted at the start, and can't be typ
   field.paste("5-")
   expect shown(field) == "-$5|12"
 }
+
+test "a dash in place of the cents gives both the price and the negative amount" {
+  (text, format, price) = each(
+    ("100,-", dollars, "100"),
+    ("$100. \u{2013}", dollars, "100"),
+    ("1.234,- €", german, "1234"),
+  )
+
+  both = Refusal.ambiguous(amount(price), amount("-{price}"))
+  var field = Field.new(Options { format })
+  expect field.paste(text) fails refusal and refusal == both
+}
+
+test "beside other digits, a dash in place of the cents has no readings" {
+  var field = typed("12")
+  field.move(:start)
+  expect field.paste("100.-") fails :not_a_number
+}
+
+test "no other sign near a point is in doubt" {
+  expect shown(after_paste(each("(100,)", "(100, €)", "100, €-"), german)) == "-100,| €"
+  expect shown(after_paste("100,0-", german)) == "-100,0| €"
+  expect shown(after_paste("100 kr.-", Format { suffix: " kr." })) == "-100| kr."
+}
