@@ -163,13 +163,14 @@ fn scan(text: Str, format: Format) -> Numeral? {
   (unprefixed, suffix) = (affixed.trim_prefix(prefix), without_hints(format.suffix))
   inside = unicode.trim(unprefixed.trim_suffix(suffix))
   (inner_sign, rest) = unicode.split_prefix_where(inside, is_sign)
-  var signs = (outer_sign + inner_sign).char_list(), body = rest, ends_in_dash = false
+  var signs = (outer_sign + inner_sign).char_list()
+  var body = rest, from_prefix = affixed, ends_in_dash = false
   if without_ledger_sign(rest) is some(negated) {
     signs.push('-')
 
     // An affix that wasn't outside this sign may be inside it.
     body = unicode.trim(negated)
-    if not affixed.starts_with(prefix) { body = body.trim_prefix(prefix) }
+    if not affixed.starts_with(prefix) { (from_prefix, body) = (body, body.trim_prefix(prefix)) }
     if not unprefixed.ends_with(suffix) { body = body.trim_suffix(suffix) }
     ends_in_dash = not rest.ends_with(")") and body == unicode.trim(negated)
   }
@@ -187,7 +188,7 @@ fn scan(text: Str, format: Format) -> Numeral? {
   }
 
   if runs.all(run => run.is_empty()) { return none }
-  has_prefix_dot = could_take_dot(prefix) and affixed.starts_with("{prefix}.")
+  has_prefix_dot = could_take_dot(prefix) and from_prefix.starts_with("{prefix}.")
   sign = if signs.any(is_minus) { "-" } else { "" }
   Numeral { sign, runs, marks, has_prefix_dot, ends_in_dash }
 }

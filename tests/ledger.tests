@@ -1,7 +1,8 @@
 // Pastes of negative amounts as spreadsheets and bank statements write them.
 
-import numberfield { Field, Format, Options, Refusal }
-import ./helpers { amount, dollars, german, marked, shown, typed }
+import numberfield { Field, Format, Options, Refusal, View }
+import ./helpers { amount, dollars, formats, german, marked, odd_formats, shown, typed }
+import ./readings { Numeral }
 
 fn after_paste(text: Str, format: Format = dollars) -> Field {
   var field = Field.new(Options { format })
@@ -127,4 +128,74 @@ test "no other sign near a point is in doubt" {
   expect shown(after_paste(each("(100,)", "(100, €)", "100, €-"), german)) == "-100,| €"
   expect shown(after_paste("100,0-", german)) == "-100,0| €"
   expect shown(after_paste("100 kr.-", Format { suffix: " kr." })) == "-100| kr."
+}
+
+test "a dot right after the prefix is in doubt whichever way the sign is written" {
+  var field = Field.new(Options { format: dollars })
+  both = Refusal.ambiguous(amount("-50"), amount("-0.50"))
+  expect field.paste(each("($.50)", "( $.50 )", "$.50-")) fails refusal and refusal == both
+  expect shown(after_paste("$(.50)")) == "-$.50|"
+}
+
+type Answer = taken(View) | refused(Refusal)
+
+fn answer(take field: Field, text: Str) -> Answer {
+  field.paste(text) catch refusal { return :refused(refusal) }
+  :taken(field.view())
+}
+
+// Writes a number in each of a ledger's ways, and compares the answers with a leading minus's.
+fn expect_as_with_minus(field: Field, number: Str, format: Format) {
+  for (prefix, suffix) in [("", ""), (format.prefix, format.suffix)] {
+    minus_first = answer(field, "-{prefix}{number}{suffix}")
+    prefix_first = answer(field, "{prefix}-{number}{suffix}")
+    for gap in ["", " \u{a0}"] {
+      var cases: List<(Text, Answer)> = [
+        ("({gap}{prefix}{number}{suffix}{gap})", minus_first),
+        ("({gap}{prefix}{number}{gap}){gap}{suffix}", minus_first),
+        ("{prefix}{gap}({gap}{number}{suffix}{gap})", prefix_first),
+        ("{prefix}{gap}({gap}{number}{gap}){gap}{suffix}", prefix_first),
+      ]
+
+      if not suffix.is_empty() { cases.push(("{prefix}{number}{suffix}{gap}-", minus_first)) }
+
+      // A dash in place of the cents has its own tests, above.
+      if not ".,٫{format.decimal_separator}".chars.any(
+        point => number.trim().ends_with("{point}")
+      ) {
+        cases.push(("{prefix}{number}{gap}-{gap}{suffix}", minus_first))
+      }
+
+      for (text, expected) in cases { expect (text, answer(field, text)) == (text, expected) }
+    }
+  }
+}
+
+const both_affixes = Format { prefix: "$", suffix: " (net)" }
+const all_formats: List<Format> = formats + odd_formats + [both_affixes]
+
+// The entry is empty, or has digits that stay after the caret or before it.
+fn fields_to_paste_into(options: Options) -> List<Field> {
+  var at_start = typed("12", options)
+  at_start.move(:start)
+  [Field.new(options), at_start, typed("12", options)]
+}
+
+test "a doubtful number gets the answer that it would with a leading minus" {
+  (format, places) = (each(all_formats), each(0, 2, 3))
+  for field in fields_to_paste_into(Options { format, places }) {
+    for number in "0 007 .50 ,500 5. 0,500 1,500 1.500 1.234, 1000,000 1.5000 5k .".words() {
+      expect_as_with_minus(field, number, format)
+    }
+  }
+}
+
+test "any number gets the answer that it would with a leading minus" (
+  numeral: Numeral,
+  choices: (u8, u8),
+) {
+  format = all_formats[choices.0 % all_formats.size]
+  for field in fields_to_paste_into(Options { format, places: choices.1 % 6 }) {
+    expect_as_with_minus(field, numeral.unsigned(), format)
+  }
 }
