@@ -3,9 +3,10 @@
 import big { power }
 import unicode
 import ./amount { Amount }
-import ./format { Format, is_group_space, is_minus, is_sign }
+import ./format { Format, is_group_space }
 import ./meaning { is_start_of_number, places_in, units_in }
 import ./refusal { Refusal }
+import ./wrapping { unwrap, without_hints }
 
 // A number as it was written: runs of ASCII digits, which may be empty, with a mark between each
 // two.
@@ -154,31 +155,11 @@ pub fn without_spare_zeros(symbols: Str, places: Size) -> Text {
   "{whole}.{fraction.first_bytes(places)}"
 }
 
-// Takes off the sign and the field's own affixes. Any other affix is left in, to be refused,
-// because it may change the meaning, as in "5k" or another currency.
 fn scan(text: Str, format: Format) -> Numeral? {
-  trimmed = without_hints(text)
-  (outer_sign, unsigned) = unicode.split_prefix_where(trimmed, is_sign)
-  (affixed, prefix) = (unicode.trim(unsigned), without_hints(format.prefix))
-  (unprefixed, suffix) = (affixed.trim_prefix(prefix), without_hints(format.suffix))
-  inside = unicode.trim(unprefixed.trim_suffix(suffix))
-  (inner_sign, rest) = unicode.split_prefix_where(inside, is_sign)
-  var signs = (outer_sign + inner_sign).char_list()
-  var body = rest, from_prefix = affixed, ends_in_dash = false
-  if without_ledger_sign(rest) is some(negated) {
-    signs.push('-')
-
-    // An affix that wasn't outside this sign may be inside it.
-    body = unicode.trim(negated)
-    if not affixed.starts_with(prefix) { (from_prefix, body) = (body, body.trim_prefix(prefix)) }
-    if not unprefixed.ends_with(suffix) { body = body.trim_suffix(suffix) }
-    ends_in_dash = not rest.ends_with(")") and body == unicode.trim(negated)
-  }
-
-  if signs.size > 1 { return none }
-
+  chars = without_hints(text)
+  bare = unwrap(chars, without_hints(format.prefix), without_hints(format.suffix))
   var runs: List<Text> = [""], marks = List<Char>()
-  for c in unicode.trim(body).chars {
+  for c in bare.body {
     if unicode.digit_value(c) is some(digit) {
       runs[marks.size].add_int(digit)
     } else {
@@ -188,44 +169,15 @@ fn scan(text: Str, format: Format) -> Numeral? {
   }
 
   if runs.all(run => run.is_empty()) { return none }
-  has_prefix_dot = could_take_dot(prefix) and from_prefix.starts_with("{prefix}.")
-  sign = if signs.any(is_minus) { "-" } else { "" }
-  Numeral { sign, runs, marks, has_prefix_dot, ends_in_dash }
+  sign = if bare.sign.is_negative { "-" } else { "" }
+  Numeral {
+    sign,
+    runs,
+    marks,
+    has_prefix_dot: bare.has_prefix_dot,
+    ends_in_dash: bare.ends_in_dash,
+  }
 }
-
-// Returns the "5" of "(5)" or "5-", or none for text that isn't negative in either way.
-fn without_ledger_sign(text: Str) -> Str? {
-  if text.strip_prefix("(")?.strip_suffix(")") is some(inside) { return inside }
-
-  var rest = text
-  if not is_minus(try rest.next_back()) { return none }
-
-  // A dash in the next cell or on the next line is how a spreadsheet shows a zero.
-  (_, gap) = unicode.split_suffix_where(rest, c => c.is_space())
-  if gap.chars.any(is_tab_or_line_break) { none } else { rest }
-}
-
-fn is_tab_or_line_break(c: Char) -> Bool { c is '\t'..='\r' | '\u{85}' | '\u{2028}' | '\u{2029}' }
-
-// Drops the spaces around some text, and the hints that programs hide in it. Any other hidden
-// character is left in, to be refused, since a soft hyphen may have been shown as a minus.
-fn without_hints(text: Str) -> Text {
-  unicode.trim(Text.from_chars(text.char_list().filter(c => not is_hint(c))))
-}
-
-table is_hint(c: Char) -> Bool {
-  // Direction marks, apart from the override that would show digits in reverse.
-  '\u{61c}' or '\u{200e}' or '\u{200f}' => true
-  '\u{202a}'..='\u{202d}' or '\u{2066}'..='\u{2069}' => true
-
-  // Where to join or break, and whether to draw an emoji.
-  '\u{200b}'..='\u{200d}' or '\u{2060}' or '\u{feff}' => true
-  '\u{fe0e}' or '\u{fe0f}'              => true
-  else                                  => false
-}
-
-// People write "Rs." for "Rs" and "₹." for "₹", but add no dot to a prefix that ends in one.
-fn could_take_dot(prefix: Str) -> Bool { not prefix.is_empty() and not prefix.ends_with(".") }
 
 // Reads every mark as a group separator.
 fn Numeral.as_whole(self, format: Format) -> Text? {

@@ -1,0 +1,95 @@
+// Takes off what's around a pasted number: spaces, hints, the field's own affixes and one sign.
+
+import ./format { is_minus, is_sign }
+
+// A dash is a minus after the number.
+pub table Sign | is_negative: Bool {
+  unsigned     | false
+  plus         | false
+  minus        | true
+  brackets     | true
+  dash         | true
+}
+
+pub data Bare { sign: Sign, body: [Char], has_prefix_dot: Bool, ends_in_dash: Bool }
+
+// Any other affix or sign is left in the body, to be refused, because it may change the meaning, as
+// in "5k", "(-5)" or another currency.
+pub fn unwrap(chars: [Char], prefix: [Char], suffix: [Char]) -> Bare {
+  from chars
+
+  // Each affix is either outside the sign or inside it. Both are inside a plus or a minus that
+  // leads.
+  sign_leads = chars.first() is some(first) and is_sign(first)
+  (outer_prefix, inner_prefix) = outer_and_inner(prefix, chars.starts_with(prefix))
+  (outer_suffix, inner_suffix) = outer_and_inner(suffix, chars.ends_with(suffix) and not sign_leads)
+  (sign, inside) = split_sign(without_affixes(chars, outer_prefix, outer_suffix))
+  body = without_affixes(inside, inner_prefix, inner_suffix)
+
+  after_prefix = chars.strip_prefix(prefix) else inside.strip_prefix(prefix)
+  Bare {
+    sign,
+    body,
+    has_prefix_dot: could_take_dot(prefix) and after_prefix?.first() == '.',
+    ends_in_dash: sign is :dash and (inner_suffix.is_empty() or not inside.ends_with(inner_suffix)),
+  }
+}
+
+fn outer_and_inner(affix: [Char], is_outside: Bool) -> ([Char], [Char]) {
+  if is_outside { (affix, affix[..0]) } else { (affix[..0], affix) }
+}
+
+fn without_affixes(chars: [Char], prefix: [Char], suffix: [Char]) -> [Char] {
+  from chars
+
+  rest = chars.strip_prefix(prefix) else chars
+  trimmed(rest.strip_suffix(suffix) else rest)
+}
+
+// Returns the outermost sign, and what it applies to.
+fn split_sign(chars: [Char]) -> (Sign, [Char]) {
+  first = chars.first() else return (:unsigned, chars)
+  if first == '+' { return (:plus, trimmed(chars[1..])) }
+  if is_minus(first) { return (:minus, trimmed(chars[1..])) }
+
+  (rest, last) = (chars[..chars.size - 1], chars[chars.size - 1])
+  if first == '(' and last == ')' { return (:brackets, trimmed(rest[1..])) }
+
+  // A dash in the next cell or on the next line is how a spreadsheet shows a zero.
+  if is_minus(last) and not ends_in_break(rest) { return (:dash, trimmed(rest)) }
+  (:unsigned, chars)
+}
+
+// Says whether there's a tab or a line break among the spaces at the end.
+fn ends_in_break(chars: [Char]) -> Bool {
+  chars.last_where(c => is_break(c) or not c.is_space()) is some(last) and is_break(last)
+}
+
+fn is_break(c: Char) -> Bool { c is '\t'..='\r' | '\u{85}' | '\u{2028}' | '\u{2029}' }
+
+fn trimmed(chars: [Char]) -> [Char] {
+  var rest = chars
+  while rest.first() is some(c) and c.is_space() { rest = rest[1..] }
+  while rest.last() is some(c) and c.is_space() { rest = rest[..rest.size - 1] }
+  rest
+}
+
+// Drops the spaces around some text, and the hints that programs hide in it. Any other hidden
+// character is left in, to be refused, since a soft hyphen may have been shown as a minus.
+pub fn without_hints(text: Str) -> List<Char> {
+  trimmed(text.char_list().filter(c => not is_hint(c)))
+}
+
+table is_hint(c: Char) -> Bool {
+  // Direction marks, apart from the override that would show digits in reverse.
+  '\u{61c}' or '\u{200e}' or '\u{200f}' => true
+  '\u{202a}'..='\u{202d}' or '\u{2066}'..='\u{2069}' => true
+
+  // Where to join or break, and whether to draw an emoji.
+  '\u{200b}'..='\u{200d}' or '\u{2060}' or '\u{feff}' => true
+  '\u{fe0e}' or '\u{fe0f}'              => true
+  else                                  => false
+}
+
+// People write "Rs." for "Rs" and "₹." for "₹", but add no dot to a prefix that ends in one.
+fn could_take_dot(prefix: [Char]) -> Bool { prefix.last() is some(last) and last != '.' }
