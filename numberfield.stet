@@ -14,7 +14,7 @@ import ./src/layout { lay_out, offset_keeps_digits }
 import ./src/meaning { digits_in, is_start_of_number, is_written_as }
 import ./src/options { is_range_of, is_step_of, range_of, step_of }
 import ./src/pace { Pace }
-import ./src/paste { read_paste, without_spare_zeros }
+import ./src/paste { has_minus, has_two_signs, read_paste, without_spare_zeros }
 import ./src/range { Range }
 import ./src/refusal
 
@@ -144,6 +144,10 @@ pub fn Field.type_key(edit self, key: Char) fails Refusal {
 // could mean two numbers, it's refused with both.
 pub fn Field.paste(edit self, text: Str) fails Refusal {
   spec before = old @entry
+
+  // A negative amount never loses its sign, and a paste with two signs is never taken.
+  claim if has_minus(text, @format) and succeeds { @entry.symbols.starts_with("-") }
+  claim if has_two_signs(text, @format) { fails :not_a_number }
 
   // The range neither picks a reading nor blocks one.
   claim if reading_for(before, text, @format) fails refusal { fails refusal }

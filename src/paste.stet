@@ -4,7 +4,7 @@ import big { power }
 import unicode
 import ./amount { Amount }
 import ./format { Format, is_group_space }
-import ./meaning { is_start_of_number, places_in, units_in }
+import ./meaning { counts_as_sign, is_start_of_number, minuses_in, places_in, signs_in, units_in }
 import ./refusal { Refusal }
 import ./wrapping { unwrap, without_hints }
 
@@ -26,11 +26,36 @@ type Numeral {
 // be going into the middle of an entry. Beside digits, the text may be a piece of a longer number.
 pub fn read_paste(text: Str, format: Format, places: Size, is_beside_digits: Bool) -> Text
     fails Refusal {
+  claim if has_two_signs(text, format) { fails :not_a_number }
+  claim if has_minus(text, format) and succeeds { result.starts_with("-") }
+
   numeral = scan(text, format) else fail :not_a_number
   numeral.read(format, places, is_beside_digits)
 }
 
+// The text has two signs more than the field's own affixes account for.
+pub spec fn has_two_signs(text: Str, format: Format) -> Bool {
+  has_no_sign_for_separator(format)
+    and signs_in(text.char_list()).size
+      >= signs_in(format.prefix.char_list()).size + signs_in(format.suffix.char_list()).size + 2
+}
+
+// The text has a minus or a bracket, anywhere, that the field's own affixes don't account for.
+pub spec fn has_minus(text: Str, format: Format) -> Bool {
+  has_no_sign_for_separator(format)
+    and minuses_in(text.char_list())
+      > minuses_in(format.prefix.char_list()) + minuses_in(format.suffix.char_list())
+}
+
+spec fn has_no_sign_for_separator(format: Format) -> Bool {
+  not counts_as_sign(format.decimal_separator) and not counts_as_sign(format.group_separator)
+}
+
 fn Numeral.read(self, format: Format, places: Size, is_beside_digits: Bool) -> Text fails Refusal {
+  // The sign is kept, and another among the digits is refused.
+  claim if succeeds { result.starts_with(@sign) }
+  claim if has_no_sign_for_separator(format) and signs_in(@marks).size > 0 { fails :not_a_number }
+
   // Nobody's "1.234" or "1,234" is silently taken for a thousand times more or less. The one
   // exception is this field's own group separator, if the field has no room for three places.
   claim if @could_be_thousands() and (places >= 3 or @marks[0] != format.group_separator) {
@@ -82,7 +107,7 @@ fn Numeral.read_alone(self, format: Format, places: Size) -> Text fails Refusal 
   if reading.ends_with(".") { _ = @without_last_mark().only_reading(format, places) }
 
   // "100,-" may be a price with no cents, and not a negative amount.
-  if reading.ends_with(".") and @ends_in_dash {
+  if @ends_in_dash and @runs[@marks.size].is_empty() {
     fail :ambiguous(amount_of(reading.trim_prefix("-")), amount_of(reading))
   }
 
@@ -156,11 +181,18 @@ pub fn without_spare_zeros(symbols: Str, places: Size) -> Text {
 }
 
 fn scan(text: Str, format: Format) -> Numeral? {
+  claim if result is some(numeral) and signs_in(numeral.marks).size == 0 {
+    not has_two_signs(text, format) and (numeral.sign == "-" or not has_minus(text, format))
+  }
+
   chars = without_hints(text)
   bare = unwrap(chars, without_hints(format.prefix), without_hints(format.suffix))
   var runs: List<Text> = [""], marks = List<Char>()
-  for c in bare.body {
+  for at, c in bare.body {
+    invariant signs_in(marks) == signs_in(bare.body[..at])
+
     if unicode.digit_value(c) is some(digit) {
+      proof no_sign_is_a_digit(c)
       runs[marks.size].add_int(digit)
     } else {
       marks.push(with_plain_space(c))
@@ -177,6 +209,14 @@ fn scan(text: Str, format: Format) -> Numeral? {
     has_prefix_dot: bare.has_prefix_dot,
     ends_in_dash: bare.ends_in_dash,
   }
+}
+
+proof fn no_sign_is_a_digit(c: Char) {
+  claim if counts_as_sign(c) { unicode.digit_value(c) is none }
+
+  prove unicode.digit_value('\u{2212}') is none
+  prove unicode.digit_value('\u{2013}') is none
+  prove unicode.digit_value('\u{ff0d}') is none
 }
 
 // Reads every mark as a group separator.

@@ -1,6 +1,7 @@
 // Takes off what's around a pasted number: spaces, hints, the field's own affixes and one sign.
 
 import ./format { is_minus, is_sign }
+import ./meaning { minuses_in, signs_in }
 
 // A dash is a minus after the number.
 pub table Sign | is_negative: Bool {
@@ -17,6 +18,15 @@ pub data Bare { sign: Sign, body: [Char], has_prefix_dot: Bool, ends_in_dash: Bo
 // in "5k", "(-5)" or another currency.
 pub fn unwrap(chars: [Char], prefix: [Char], suffix: [Char]) -> Bare {
   from chars
+
+  // Apart from those in the affixes, at most one sign is taken off, and a minus is reported.
+  claim signs_in(chars).size
+    <= signs_in(prefix).size + signs_in(suffix).size + signs_in(result.body).size + 1
+  claim if result.sign.is_negative {
+    minuses_in(chars) > 0
+  } else {
+    minuses_in(chars) <= minuses_in(prefix) + minuses_in(suffix) + minuses_in(result.body)
+  }
 
   // Each affix is either outside the sign or inside it. Both are inside a plus or a minus that
   // leads.
@@ -42,12 +52,22 @@ fn outer_and_inner(affix: [Char], is_outside: Bool) -> ([Char], [Char]) {
 fn without_affixes(chars: [Char], prefix: [Char], suffix: [Char]) -> [Char] {
   from chars
 
+  claim signs_in(chars).size
+    <= signs_in(prefix).size + signs_in(suffix).size + signs_in(result).size
+  claim 0 <= minuses_in(chars) - minuses_in(result) <= minuses_in(prefix) + minuses_in(suffix)
+
   rest = chars.strip_prefix(prefix) else chars
-  trimmed(rest.strip_suffix(suffix) else rest)
+  inside = rest.strip_suffix(suffix) else rest
+  prove rest == chars or signs_in(chars) == signs_in(prefix) + signs_in(rest)
+  prove inside == rest or signs_in(rest) == signs_in(inside) + signs_in(suffix)
+  trimmed(inside)
 }
 
 // Returns the outermost sign, and what it applies to.
 fn split_sign(chars: [Char]) -> (Sign, [Char]) {
+  claim signs_in(chars).size <= signs_in(result.1).size + 1
+  claim minuses_in(chars) == minuses_in(result.1) + if result.0.is_negative { 1 } else { 0 }
+
   first = chars.first() else return (:unsigned, chars)
   if first == '+' { return (:plus, trimmed(chars[1..])) }
   if is_minus(first) { return (:minus, trimmed(chars[1..])) }
@@ -68,6 +88,8 @@ fn ends_in_break(chars: [Char]) -> Bool {
 fn is_break(c: Char) -> Bool { c is '\t'..='\r' | '\u{85}' | '\u{2028}' | '\u{2029}' }
 
 fn trimmed(chars: [Char]) -> [Char] {
+  claim signs_in(result) == signs_in(chars)
+
   var rest = chars
   while rest.first() is some(c) and c.is_space() { rest = rest[1..] }
   while rest.last() is some(c) and c.is_space() { rest = rest[..rest.size - 1] }
@@ -77,7 +99,18 @@ fn trimmed(chars: [Char]) -> [Char] {
 // Drops the spaces around some text, and the hints that programs hide in it. Any other hidden
 // character is left in, to be refused, since a soft hyphen may have been shown as a minus.
 pub fn without_hints(text: Str) -> List<Char> {
+  claim signs_in(result) == signs_in(text.char_list())
+
+  proof hints_are_not_signs(text.char_list())
   trimmed(text.char_list().filter(c => not is_hint(c)))
+}
+
+proof fn hints_are_not_signs(chars: [Char]) {
+  decreases chars.size
+
+  claim signs_in(chars.filter(c => not is_hint(c))) == signs_in(chars)
+
+  if chars.size > 0 { hints_are_not_signs(chars[..chars.size - 1]) }
 }
 
 table is_hint(c: Char) -> Bool {
