@@ -27,3 +27,12 @@ test "a hundred changes to twenty thousand digits can be undone, redone and reve
   expect field.view() == last
   expect field.revert() and field.view() == committed
 }
+
+test "twenty thousand digits keep a ledger's sign, and as many signs are refused" {
+  var field = Field.new()
+  digits = "9" + ",999".repeat(6_666)
+  expect field.paste("{"(".repeat(20_000)}5{")".repeat(20_000)}") fails :not_a_number
+  expect field.paste("5{"-".repeat(20_000)}") fails :not_a_number
+  field.paste(each("({digits})", "{digits}-"))
+  expect field.view().text == "-{digits}"
+}

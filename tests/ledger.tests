@@ -199,3 +199,26 @@ test "any number gets the answer that it would with a leading minus" (
     expect_as_with_minus(field, numeral.unsigned(), format)
   }
 }
+
+test "of all the ways to put signs around a number and its affixes, only those with one are taken" {
+  format = Format { prefix: "$", suffix: each(" €", " (net)", " kW-h") }
+  pieces = ["", "+", "-", "(", ")", "--", "-(", "(-", "((", ")-", "-)", "))"]
+
+  // These are written with a _ for the prefix, the number and the suffix.
+  positive = ["___", "+___", "_+__"]
+  negative = ["-___", "_-__", "__-_", "___-", "(___)", "(__)_", "_(__)", "_(_)_"]
+  field = Field.new(Options { format })
+  for a in pieces {
+    for b in pieces {
+      for c in pieces {
+        for d in pieces {
+          (text, shape) = ("{a}{format.prefix}{b}5{c}{format.suffix}{d}", "{a}_{b}_{c}_{d}")
+          var expected = Answer.refused(:not_a_number)
+          if positive.has(shape) { expected = :taken(typed("5", Options { format }).view()) }
+          if negative.has(shape) { expected = :taken(typed("-5", Options { format }).view()) }
+          expect (text, answer(field, text)) == (text, expected)
+        }
+      }
+    }
+  }
+}

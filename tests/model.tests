@@ -20,6 +20,8 @@ type Event =
   | point
   | paste_digits(u32)
   | paste(Bool, Numeral)
+  | paste_in_brackets(Numeral)
+  | paste_before_minus(u32)
   | paste_after_prefix(u8)
   | paste_amount(i16, Places)
   | set_value(i32, Places)
@@ -271,7 +273,7 @@ fn Model.apply(edit self, event: Event) fails Refusal {
     :delete(_) => @note_change(before, :deletions)
     :paste_digits(_) | :paste(_, _) | :paste_after_prefix(_) | :paste_amount(_, _) | :step(_, _) =>
       @note_change(before, none)
-    :revert => @note_change(before, none)
+    :paste_in_brackets(_) | :paste_before_minus(_) | :revert => @note_change(before, none)
     :commit => @saved = @plain
     :move(_, _) | :click(_) | :drag(_, _) | :select_all => if @snapshot() != before { @run = none }
     :set_value(_, _) | :clear => (@undoable, @redoable, @run, @saved) = ([], [], none, @plain)
@@ -294,6 +296,8 @@ fn Model.perform(edit self, event: Event) fails Refusal {
     }
     :paste_digits(number) => @insert("{number}")
     :paste(is_negative, numeral) => @paste(sign_of(is_negative), numeral.unsigned())
+    :paste_in_brackets(numeral) => @paste("-", numeral.unsigned())
+    :paste_before_minus(number) => @paste("-", "{number}")
     :paste_after_prefix(number) => {
       if doubt_after_prefix("", ".{number}", @setup.format) is some(doubt) {
         fail if @keeps_a_digit() { Refusal.not_a_number } else { doubt }
@@ -368,6 +372,8 @@ fn apply(edit field: Field, model: Model, event: Event) fails Refusal {
     :point => field.type_key(model.setup.format.decimal_separator)
     :paste_digits(number) => field.paste("{number}")
     :paste(is_negative, numeral) => field.paste(sign_of(is_negative) + numeral.unsigned())
+    :paste_in_brackets(numeral) => field.paste("({numeral.unsigned()})")
+    :paste_before_minus(number) => field.paste("{number}-")
     :paste_after_prefix(number) => field.paste("{model.setup.format.prefix}.{number}")
     :paste_amount(units, places) =>
       field.paste_amount(Amount { units: Integer.from_int(units), places })
