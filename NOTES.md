@@ -38,6 +38,7 @@ Pasting
 - Beside digits that stay in the entry, a paste may be a piece of a longer number. There it's refused as not a number if its only mark is the field's group separator and it isn't a whole number's grouping, as with `000,000`, `2,3` or `1000,000`. An ambiguous one that starts with 0 or with a dot right after the prefix, or ends in a separator, is refused as not a number, with no readings, since picking one would lose or add a zero or a point.
 - A separator at the very end of a paste may be punctuation, so it settles no doubt: `1.234,` is as ambiguous as `1.234`.
 - A paste may have the field's own affixes, once each, and one sign: a leading plus or minus, a minus after the number, or a pair of round brackets around it. Each affix may be inside or outside the sign, and spaces beside the sign don't matter. Brackets or a minus after the number give the answer that a leading minus would.
+- A minus that follows a point with no digit after it, as in `100,-`, may stand for the cents, so the paste is refused with the positive and the negative number. If the digits are themselves in doubt, as with `1.234,-` in a dollar field, the two negative readings are shown instead.
 - A second sign, a plus after the number, a bracket without its partner and a pair with no digit inside are refused as not a number. So are other currencies, exponents, and tabs or line breaks between digits.
 - A minus after a tab or a line break isn't the sign of the number before it, since a spreadsheet shows a zero in the next cell as a dash. That paste is refused as not a number.
 - A minus or a bracket that can be read as part of the field's own affix isn't a sign. With the suffix `,-`, `5,-` is 5, and `5-,-`, `5,--` and `(5,-)` are -5.

@@ -101,6 +101,19 @@ fn controls(field: Field) -> Controls {
 
 `Field.new` fails if the options contradict each other, or if a separator or an affix looks like more of the number's digits.
 
+## Pasting a negative amount
+
+Round brackets around the number, or a minus after it, mean the same as a minus before it. The field's own prefix and suffix may be inside or outside the brackets, and the minus may come before or after the suffix.
+
+| The paste | The answer |
+|-|-|
+| `(1,234.50)`, `($1,234.50)`, `$ ( 1,234.50 )` | `-$1,234.50` |
+| `1,234.50-`, `$1,234.50 -` | `-$1,234.50` |
+| `(-5)`, `(5)-`, `+5-`, `5+`, `(5`, `((5))` | Refused as not a number |
+| `100,-`, `100.-` | Refused with 100 and -100, since that's also how a price with no cents is written |
+
+A dash or a bracket in the field's own affix isn't a sign, so with the suffix `,-`, `100,-` is just 100.
+
 ## Pastes that are taken without asking
 
 No rule can know what every writer meant. These pastes are taken, though a person might have meant something else. Unless a row says otherwise, the field is empty, and has the prefix `$`, commas in threes and two places.
@@ -112,9 +125,11 @@ No rule can know what every writer meant. These pastes are taken, though a perso
 | Has only zeros before that mark | `0,500` | 0.50 | The end of 100,500 |
 | Has one mark that isn't the field's group separator, where no known grouping would put it | `1000.000`, or `1500,000` where dots or spaces group | 1000, 1500 | A million, or a million and a half |
 | Has two kinds of mark, so that the last is read as the point | `1 000,000` | 1000 | A million |
-| Starts with a dot that isn't right after the prefix, or is in a field with no prefix | `.50`, `$ .50`, `$-.50` | 0.50, or -0.50 | 50, or -50 |
+| Starts with a dot that isn't right after the prefix, or is in a field with no prefix | `.50`, `$ .50`, `$-.50`, `$(.50)` | 0.50, or -0.50 | 50, or -50 |
 | Starts with a prefix that itself ends in a dot | `Rs.500` where the prefix is `Rs.` | 500 | 0.500 |
 | Is a list that looks like one grouped number | `100 200`, `100,200,300` | 100200, 100200300 | Several numbers |
+| Has the field's own affixes, and they look like a sign | `5-` where the suffix is `-`, or `(5)` where the affixes are `(` and `)` | 5 | -5 |
+| Has a minus after a suffix that ends in one | `5,--` where the suffix is `,-` | -5 | A price of 5 |
 
 ## What's proved
 
@@ -135,6 +150,7 @@ These hold for every call that returns. The *entry* is the number as plain text,
 - One to three digits that don't start with 0, a `.` or `,`, and three more digits are never read as a fraction unasked. They're refused as ambiguous, unless the mark is the field's group separator and the field has fewer than three places. Splitting a paste into those parts, and the two readings that are shown, are only tested.
 - If a paste's only mark is the field's group separator, with more than zeros before it and three or more digits after it, it's never read as a fraction unasked. Where that mark is `.` or `,` and no digits stay in the entry, it's either read as a whole number, or refused with that number and the fraction, both with its sign. Here too, splitting the paste into those parts is only tested.
 - Beside digits that stay in the entry, a paste with a dot that may belong to the prefix is refused as not a number. Finding that dot, and those digits, is only tested.
+- If a paste that's taken has a minus or an opening bracket anywhere in it, the entry then starts with a minus. A paste with two signs, counting each plus, minus and opening bracket, is refused as not a number. Both are proved of the pasted text itself, unless one of those characters is the field's separator. If the field's affixes have such characters, that many aren't counted, so there a paste that leaves the affixes out is only tested.
 - A refused key, paste or `set_value` changes nothing.
 
 **Committing and stepping**
@@ -154,6 +170,7 @@ These hold for every call that returns. The *entry* is the number as plain text,
 ## What's only tested
 
 - Which readings any other paste has, and so which are refused as ambiguous. Pastes are compared with a model that writes their digits in each notation, on a grid of short texts with one or two marks and on generated longer ones.
+- That brackets or a minus after the number get the answer that a leading minus would, that `100,-` gives both signs, and that a plus after the number or a bracket without its partner is refused.
 - That a paste isn't misread for a missing group separator, punctuation after it, a dot after its currency or a hidden character, and that a part of the field's text that's cut and pasted back is refused or gives the same number.
 - Where the sign, separators and affixes are written, and which side of the sign or the decimal separator a click lands on.
 - Other keys, such as another script's digits, which refusal is given, and when zeros make way for a digit.

@@ -141,7 +141,7 @@ pub fn Field.type_key(edit self, key: Char) fails Refusal {
 }
 
 // Pastes a number in place of the selection. It may have another country's separators, but if it
-// could mean two numbers, it's refused with both.
+// could mean two numbers, it's refused with both. "(5)" and "5-" both mean -5.
 pub fn Field.paste(edit self, text: Str) fails Refusal {
   spec before = old @entry
 
