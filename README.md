@@ -147,35 +147,47 @@ These hold for every call that returns. The *entry* is the number as plain text,
 **Typing and pasting**
 - Whatever the range is, and wherever the caret is, a digit from 0 to 9, `-` or the decimal separator replaces the selection if that leaves the start of a number that fits the places. So does a paste, once its reading is known.
 - A reading that's picked in place of the whole entry becomes the value, with its sign, or is refused. It's taken if it has no more places than the field. The same goes for `set_value`.
-- One to three digits that don't start with 0, a `.` or `,`, and three more digits are never read as a fraction unasked. They're refused as ambiguous, unless the mark is the field's group separator and the field has fewer than three places. Splitting a paste into those parts, and the two readings that are shown, are only tested.
-- If a paste's only mark is the field's group separator, with more than zeros before it and three or more digits after it, it's never read as a fraction unasked. Where that mark is `.` or `,` and no digits stay in the entry, it's either read as a whole number, or refused with that number and the fraction, both with its sign. Here too, splitting the paste into those parts is only tested.
-- Beside digits that stay in the entry, a paste with a dot that may belong to the prefix is refused as not a number. Finding that dot, and those digits, is only tested.
-- If a paste that's taken has a minus or an opening bracket anywhere in it, the entry then starts with a minus. A paste with two signs, counting each plus, minus and opening bracket, is refused as not a number. Both are proved of the pasted text itself, unless one of those characters is the field's separator. If the field's affixes have such characters, that many aren't counted, so there a paste that leaves the affixes out is only tested.
 - A refused key, paste or `set_value` changes nothing.
+
+**A paste's sign**
+- If a paste with a minus or an opening bracket is taken, the entry then starts with a minus. A minus is any of `-`, `−`, `–` and `－`.
+- A paste with two signs is refused as not a number. Each plus, minus and opening bracket counts as one.
+
+Both are proved in full only if the field's own affixes and separators have none of those characters. With a suffix such as `,-`, its dash isn't counted, and a paste that leaves the suffix out is only tested. Neither rule says that a minus was meant as the number's sign, or that a positive paste stays positive.
+
+**Doubtful pastes**
+
+These are proved of a paste that has already been split into its sign, digits and marks. Splitting it, and seeing whether digits stay in the entry beside it, are only tested.
+
+- A paste like `1.234` or `1,234` is never read as a fraction unasked. That's one to three digits that don't start with 0, a `.` or `,`, and three more digits. It's refused as ambiguous, unless the mark is the field's group separator and the field has fewer than three places.
+- Nor is a paste like `1000,000` where commas group. Its only mark is the field's group separator, with more than zeros before it and three or more digits after it. If that mark is `.` or `,` and no digits stay in the entry, it's either read as a whole number, or refused with that number and the fraction, both with its sign.
+- Beside digits that stay in the entry, a paste like `$.50`, whose dot may belong to the prefix, is refused as not a number.
 
 **Committing and stepping**
 - Committing leaves a number that's in range unchanged. It moves any other to the nearest limit, and says so.
 - `step` moves the number by exactly that many steps, or to the nearest limit if that would be out of range. So does `tick`, with all the steps that have come due.
-- After a `press` that starts a hold, any ticks that are no later than the release, and `release(now)`, with no other call between them, the number depends on how long the button was held and not on the ticks. It has taken one step and then every repeat that the speeds give, up to a limit. See [proved.stet](proved.stet).
+- How far a held button goes depends on how long it was held, and not on the ticks. It takes one step and then every repeat that the speeds give, up to a limit. That's proved for a `press` while no button is held, then only ticks, none later than the release, and then `release(now)`. See [proved.stet](proved.stet).
 
 **Undo, redo and revert**
-- A key, a deletion, a paste, a picked reading, a step, a tick, a release, a revert, or a press while no button is held, is a change exactly if it alters the entry's text. One that does drops what could be redone, and either goes on with a run of its own kind or keeps the text, caret and selection that it found, along with the 99 changes before it. One that doesn't leaves undo, redo and the run as they were.
+- A key, a deletion, a paste, a picked reading, a step, a tick, a release, a revert, or a press while no button is held, is a change exactly if it alters the entry's text. If it doesn't, it leaves undo and redo as they were, and doesn't end a run.
+- A change drops what could be redone. Unless it goes on with a run of its own kind, it saves the text, caret and selection from just before it, for `undo`. The latest 100 are kept.
 - A commit is a change exactly if it clamps. It ends a run, and so do an undo, a redo and a move that takes the caret or the selection somewhere else.
-- `undo` brings back just what the latest change kept, so after a run of keys the view is the same as before the first that altered the text. `redo` brings back the view from just before the undo, even if the caret has moved since.
-- If a hold like the one above moves the number, it's one change, which kept what was there before the press, whatever the ticks were.
+- `undo` brings back just what the latest change saved, so after a run of keys the view is the same as before the first that altered the text. `redo` brings back the view from just before the undo, even if the caret has moved since.
+- If a hold like the one above moves the number, it's one change, which saved what was there before the press, whatever the ticks were.
 - `revert` brings back the text that the last commit or load left, or an empty field if there has been neither, with the caret at its end and nothing selected.
-- Each of the three returns what its `can_` call said. If that's false it changes nothing, and otherwise it ends a hold.
+- Each of `undo`, `redo` and `revert` returns what its `can_` call said. If that's false it changes nothing, and otherwise it ends a hold.
 - Two fields with the same options are identical once they've loaded the same value, or been cleared, so nothing from before a load can come back.
 
 ## What's only tested
 
-- Which readings any other paste has, and so which are refused as ambiguous. Pastes are compared with a model that writes their digits in each notation, on a grid of short texts with one or two marks and on generated longer ones.
+- Which readings any other paste has, and so which are refused as ambiguous. Apart from a paste like `1000,000`, that goes for the two readings that are shown too, and their signs. Pastes are compared with a model that writes their digits in each notation, on a grid of short texts with one or two marks and on generated longer ones.
 - That brackets or a minus after the number get the answer that a leading minus would, that `100,-` gives both signs, and that a plus after the number or a bracket without its partner is refused.
 - That a paste isn't misread for a missing group separator, punctuation after it, a dot after its currency or a hidden character, and that a part of the field's text that's cut and pasted back is refused or gives the same number.
-- Where the sign, separators and affixes are written, and which side of the sign or the decimal separator a click lands on.
+- That the view shows the entry's minus and decimal separator at all, where they and the group separators and affixes are written, and which side of the sign or the decimal separator a click lands on.
 - Other keys, such as another script's digits, which refusal is given, and when zeros make way for a digit.
 - How a finished number is tidied, and where the caret goes after a commit or a step.
-- `next_tick`, that an edit or a commit ends a hold, and that pressing the other button takes the steps that were due, as part of the first hold's change, and then begins a new one.
+- `next_tick`, and that an edit or a commit ends a hold.
+- Pressing the other button during a hold: that it takes the steps that were due, as part of the first hold's change, and then starts a hold and a change of its own.
 - Which options `Field.new` accepts, and the conversions to and from your own Decimals.
 - That no call panics. Some indexes and sizes are checked at run time.
 
