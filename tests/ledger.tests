@@ -90,6 +90,22 @@ test "a dash in the next cell or on the next line isn't the number's sign" {
   expect after_paste(each("5 €\t-", "5\t- €"), german) fails :not_a_number
 }
 
+test "a dash in the cell before or on the line before isn't the number's sign" {
+  expect after_paste(
+    each("-\t1,234.50", " $-   \t 1,234.50 ", "-\r\n1,234.50\r\n", "-\t$5", "-$\t5")
+  ) fails :not_a_number
+  expect after_paste("-\t1.234,50 €", german) fails :not_a_number
+}
+
+test "a dash in the next cell isn't the number's sign, even after the suffix" {
+  expect after_paste(each("1.234,50\t € -   ", "1.234,50\r\n€ -\r\n"), german) fails :not_a_number
+}
+
+test "a minus in the number's own cell is its sign" {
+  expect shown(after_paste(each("\t-5\r\n", "$\t-5", "$-   5"))) == "-$5|"
+  expect shown(after_paste(each("1.234,50 €-\r\n", "1.234,50-\t€"), german)) == "-1.234,50| €"
+}
+
 test "a dash in the field's own suffix isn't a sign" {
   kroner = Format { ..german, suffix: ",-" }
   expect shown(after_paste("5,-", kroner)) == "5|,-"
