@@ -238,3 +238,59 @@ test "of all the ways to put signs around a number and its affixes, only those w
     }
   }
 }
+
+// Every way to lay out a minus, a 5 and either affix, in the order that they're written.
+fn layouts(format: Format) -> List<List<Text>> {
+  var found = List<List<Text>>()
+  for prefix in ["", format.prefix] {
+    for suffix in ["", format.suffix] {
+      for at in 0..=3 {
+        var parts: List<Text> = [prefix, "5", suffix]
+        parts.insert(at, "−")
+        found.push_unique(parts.filter(part => not part.is_empty()))
+      }
+    }
+  }
+
+  found
+}
+
+test "a break parts a minus from its digits, and anywhere else it's just a space" {
+  format = each(all_formats + [Format { ..german, suffix: ",-" }])
+  field = Field.new(Options { format })
+  for parts in layouts(format) {
+    [minus, digit] = ["−", "5"].filter_map(part => parts.find(part)) else panic("both are there")
+    for at in 0..=parts.size {
+      (before, after) = (parts[..at].join(""), parts[at..].join(""))
+      is_parted = min(minus, digit) < at <= max(minus, digit)
+      expected: Answer = if is_parted {
+        :refused(:not_a_number)
+      } else {
+        answer(field, "{before} {after}")
+      }
+
+      for c in "\t\n\u{b}\u{c}\r\u{85}\u{2028}\u{2029}".chars {
+        for gap in ["{c}", " {c}\u{a0}", "\u{200e}{c}{c}\u{200b}"] {
+          text = "{before}{gap}{after}"
+          expect (text, answer(field, text)) == (text, expected)
+        }
+      }
+    }
+  }
+}
+
+test "an amount that's pasted with the cells around it is never taken as negative" (
+  numeral: Numeral,
+  choices: (u8, u8, u8, u8),
+) {
+  format = all_formats[choices.0 % all_formats.size]
+  (prefix, suffix) = (format.prefix, format.suffix)
+  cells = ["", prefix, suffix, "-", " {prefix}-   ", "-{prefix}", " {suffix} - ", "–{suffix}"]
+  (left, right) = (cells[choices.1 % cells.size], cells[choices.2 % cells.size])
+  gap = ["\t", "\n", "\r\n"][choices.3 % 3]
+  for number in [numeral.unsigned(), prefix + numeral.unsigned() + suffix] {
+    text = "{left}{gap}{number}{gap}{right}"
+    :taken(view) = answer(Field.new(Options { format, places: 5 }), text) else continue
+    expect (text, view.value?.units.sign() == -1) == (text, false)
+  }
+}
