@@ -17,6 +17,7 @@
 10. If nothing but ticks came during a hold, one undo takes back all of it, on a slow machine as on a fast one.
 11. A negative amount that I paste never loses its sign.
 12. A paste with two signs is never taken.
+13. A dash in another cell or on another line never becomes my number's sign.
 
 ## Other rules
 Options
@@ -40,7 +41,7 @@ Pasting
 - A paste may have the field's own affixes, once each, and one sign: a leading plus or minus, a minus after the number, or a pair of round brackets around it. Each affix may be inside or outside the sign, and spaces beside the sign don't matter. Brackets or a minus after the number give the answer that a leading minus would.
 - A minus that follows a point with no digit after it, as in `100,-`, may stand for the cents, so the paste is refused with the positive and the negative number. If the digits are themselves in doubt, as with `1.234,-` in a dollar field, the two negative readings are shown instead.
 - A second sign, a plus after the number, a bracket without its partner and a pair with no digit inside are refused as not a number. So are other currencies, exponents, and tabs or line breaks between digits.
-- A minus after a tab or a line break isn't the sign of the number before it, since a spreadsheet shows a zero in the next cell as a dash. That paste is refused as not a number.
+- A paste with a tab or a line break anywhere between its minus and its digits is refused as not a number, since a spreadsheet shows a zero as a dash. Beside a plus or inside brackets, a break is just a space.
 - A minus or a bracket that can be read as part of the field's own affix isn't a sign. With the suffix `,-`, `5,-` is 5, and `5-,-`, `5,--` and `(5,-)` are -5.
 - Direction marks and zero-width spaces in a paste are ignored. A hidden character that may change the number, such as a soft hyphen or a right-to-left override, is refused.
 - A dot right after the field's prefix may belong to it, unless the prefix itself ends in a dot. So `Rs.500`, `₹.500` and `$.50` are never taken for a half unasked, though `$ .50` and `.50` are. A prefix of only spaces or direction marks counts as none.

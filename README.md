@@ -110,6 +110,7 @@ Round brackets around the number, or a minus after it, mean the same as a minus 
 | `(1,234.50)`, `($1,234.50)`, `$ ( 1,234.50 )` | `-$1,234.50` |
 | `1,234.50-`, `$1,234.50 -` | `-$1,234.50` |
 | `(-5)`, `(5)-`, `+5-`, `5+`, `(5`, `((5))` | Refused as not a number |
+| `-<tab>1,234.50`, `-$<tab>5`, `1,234.50<line break>-` | Refused as not a number, since a spreadsheet shows a zero in another cell as a dash |
 | `100,-`, `100.-` | Refused with 100 and -100, since that's also how a price with no cents is written |
 
 A dash or a bracket in the field's own affix isn't a sign, so with the suffix `,-`, `100,-` is just 100.
@@ -182,6 +183,7 @@ These are proved of a paste that has already been split into its sign, digits an
 
 - Which readings any other paste has, and so which are refused as ambiguous. Apart from a paste like `1000,000`, that goes for the two readings that are shown too, and their signs. Pastes are compared with a model that writes their digits in each notation, on a grid of short texts with one or two marks and on generated longer ones.
 - That brackets or a minus after the number get the answer that a leading minus would, that `100,-` gives both signs, and that a plus after the number or a bracket without its partner is refused.
+- That a dash in another cell or on another line is never taken for the sign.
 - That a paste isn't misread for a missing group separator, punctuation after it, a dot after its currency or a hidden character, and that a part of the field's text that's cut and pasted back is refused or gives the same number.
 - That the view shows the entry's minus and decimal separator at all, where they and the group separators and affixes are written, and which side of the sign or the decimal separator a click lands on.
 - Other keys, such as another script's digits, which refusal is given, and when zeros make way for a digit.

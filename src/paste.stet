@@ -186,7 +186,7 @@ fn scan(text: Str, format: Format) -> Numeral? {
   }
 
   chars = without_hints(text)
-  bare = unwrap(chars, without_hints(format.prefix), without_hints(format.suffix))
+  bare = try unwrap(chars, without_hints(format.prefix), without_hints(format.suffix))
   var runs: List<Text> = [""], marks = List<Char>()
   for at, c in bare.body {
     invariant signs_in(marks) == signs_in(bare.body[..at])

@@ -1,5 +1,6 @@
 // Takes off what's around a pasted number: spaces, hints, the field's own affixes and one sign.
 
+import unicode
 import ./format { is_minus, is_sign }
 import ./meaning { minuses_in, signs_in }
 
@@ -15,17 +16,22 @@ pub table Sign | is_negative: Bool {
 pub data Bare { sign: Sign, body: [Char], has_prefix_dot: Bool, ends_in_dash: Bool }
 
 // Any other affix or sign is left in the body, to be refused, because it may change the meaning, as
-// in "5k", "(-5)" or another currency.
-pub fn unwrap(chars: [Char], prefix: [Char], suffix: [Char]) -> Bare {
+// in "5k", "(-5)" or another currency. Returns none if the minus belongs to another cell or line.
+pub fn unwrap(chars: [Char], prefix: [Char], suffix: [Char]) -> Bare? {
   from chars
 
   // Apart from those in the affixes, at most one sign is taken off, and a minus is reported.
-  claim signs_in(chars).size
-    <= signs_in(prefix).size + signs_in(suffix).size + signs_in(result.body).size + 1
-  claim if result.sign.is_negative {
-    minuses_in(chars) > 0
-  } else {
-    minuses_in(chars) <= minuses_in(prefix) + minuses_in(suffix) + minuses_in(result.body)
+  claim if result is some(bare) {
+    signs_in(chars).size
+      <= signs_in(prefix).size + signs_in(suffix).size + signs_in(bare.body).size + 1
+  }
+
+  claim if result is some(bare) {
+    if bare.sign.is_negative {
+      minuses_in(chars) > 0
+    } else {
+      minuses_in(chars) <= minuses_in(prefix) + minuses_in(suffix) + minuses_in(bare.body)
+    }
   }
 
   // Each affix is either outside the sign or inside it. Both are inside a plus or a minus that
@@ -33,8 +39,12 @@ pub fn unwrap(chars: [Char], prefix: [Char], suffix: [Char]) -> Bare {
   sign_leads = chars.first() is some(first) and is_sign(first)
   (outer_prefix, inner_prefix) = outer_and_inner(prefix, chars.starts_with(prefix))
   (outer_suffix, inner_suffix) = outer_and_inner(suffix, chars.ends_with(suffix) and not sign_leads)
-  (sign, inside) = split_sign(without_affixes(chars, outer_prefix, outer_suffix))
+  signed = without_affixes(chars, outer_prefix, outer_suffix)
+  (sign, inside) = split_sign(signed)
   body = without_affixes(inside, inner_prefix, inner_suffix)
+
+  // A dash in another cell or on another line is how a spreadsheet shows a zero.
+  if from_minus_to_number(signed, sign, body).any(is_break) { return none }
 
   after_prefix = chars.strip_prefix(prefix) else inside.strip_prefix(prefix)
   Bare {
@@ -74,15 +84,20 @@ fn split_sign(chars: [Char]) -> (Sign, [Char]) {
 
   (rest, last) = (chars[..chars.size - 1], chars[chars.size - 1])
   if first == '(' and last == ')' { return (:brackets, trimmed(rest[1..])) }
-
-  // A dash in the next cell or on the next line is how a spreadsheet shows a zero.
-  if is_minus(last) and not ends_in_break(rest) { return (:dash, trimmed(rest)) }
+  if is_minus(last) { return (:dash, trimmed(rest)) }
   (:unsigned, chars)
 }
 
-// Says whether there's a tab or a line break among the spaces at the end.
-fn ends_in_break(chars: [Char]) -> Bool {
-  chars.last_where(c => is_break(c) or not c.is_space()) is some(last) and is_break(last)
+// Returns the minus, and all that parts it from the number. A suffix such as "m2" has a digit of
+// its own, so a dash is measured from the end of the body.
+fn from_minus_to_number(signed: [Char], sign: Sign, body: [Char]) -> [Char] {
+  from signed
+
+  match sign {
+    :minus => signed[..signed.find_where(c => unicode.is_digit(c)) else signed.size]
+    :dash => signed[body.size..]
+    :unsigned | :plus | :brackets => signed[..0]
+  }
 }
 
 fn is_break(c: Char) -> Bool { c is '\t'..='\r' | '\u{85}' | '\u{2028}' | '\u{2029}' }
