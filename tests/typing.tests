@@ -85,6 +85,20 @@ test "the group separator isn't taken for a point, and other keys are refused to
   expect typed(each("1,", "1e", "+", "$", "²")) fails :unexpected_key(_)
 }
 
+test "a full-width or Arabic point is taken along with its digits" {
+  expect shown(typed("１２．５０", Options { format: dollars })) == "$12.50|"
+  expect shown(typed("١٢٫٥", Options { format: dollars })) == "$12.5|"
+  expect shown(typed("１２，５", Options { format: german })) == "12,5| €"
+}
+
+test "the full-width form of the group separator is refused" {
+  var field = typed("１", Options { format: dollars })
+  expect field.type_key('，') fails :unexpected_key('，')
+  for key in "２３４".chars { field.type_key(key) }
+  expect shown(field) == "$1,234|"
+  expect typed("１．", Options { format: german }) fails :unexpected_key('．')
+}
+
 test "a misleading format is refused" {
   expect Field.new(Options { format: Format { group_separator: '.' } }) fails :bad_format(
     :same_separators
