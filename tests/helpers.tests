@@ -58,3 +58,13 @@ pub fn grouped(whole: Str, separator: Char, sizes: [Int]) -> Text {
 
   head + tail
 }
+
+pub fn in_script(text: Str, zero: Char) -> Text {
+  var written = copy text
+  for digit in 0..10 {
+    c = Char.of(u32(Int(zero) + digit)) else panic("a script's digits are in a row")
+    written = written.replace("{digit}", "{c}")
+  }
+
+  written
+}

@@ -2,7 +2,7 @@
 // paste. The model writes its digits in every notation, and sees which of them give the same text.
 
 import numberfield { Amount, Field, Format, Options, Refusal }
-import ./helpers { amount, formats, grouped, odd_formats }
+import ./helpers { amount, formats, grouped, in_script, odd_formats }
 
 const common_points: List<Char> = ['.', ',', '٫']
 const common_group_separators: List<Char> = ['.', ',', ' ', '\'', '’', '٬']
@@ -193,16 +193,6 @@ pub fn Numeral.unsigned(self) -> Text {
   var chars = text.char_list().map(c => "{c}")
   chars[at % chars.size] = pick(["", "0", ".", ",", " ", "x"], replacement)
   chars.join("")
-}
-
-fn in_script(text: Str, zero: Char) -> Text {
-  var written = copy text
-  for digit in 0..10 {
-    c = Char.of(u32(Int(zero) + digit)) else panic("a script's digits are in a row")
-    written = written.replace("{digit}", "{c}")
-  }
-
-  written
 }
 
 test "a longer paste, with a sign, affixes and any script, is read as the model reads it" (

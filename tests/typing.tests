@@ -1,5 +1,5 @@
 import numberfield { Field, Format, Motion, Options }
-import ./helpers { amount, dollars, french, german, indian, shown, swiss, typed }
+import ./helpers { amount, dollars, french, german, in_script, indian, shown, swiss, typed }
 
 test "separators and affixes appear around the caret" {
   var field = Field.new(Options { format: dollars }), seen: List<Text> = [shown(field)]
@@ -97,6 +97,37 @@ test "the full-width form of the group separator is refused" {
   for key in "２３４".chars { field.type_key(key) }
   expect shown(field) == "$1,234|"
   expect typed("１．", Options { format: german }) fails :unexpected_key('．')
+}
+
+test "on any keyboard, a typed number keeps its point, unless that key is what groups" (
+  whole: i32,
+  fraction: u8,
+) {
+  // Each has its zero, its point, and the ASCII key that the point is a wide form of.
+  keyboards = [
+    ('0', '.', '.'),
+    ('0', ',', ','),
+    ('０', '．', '.'),
+    ('０', '，', ','),
+    ('٠', '٫', '٫'),
+    ('۰', '٫', '٫'),
+  ]
+
+  separators = ".,．，٫٬'".char_list()
+  plain = "{whole}.{fraction.zero_pad(3)}"
+  for decimal_separator in separators {
+    for group_separator in separators.filter(c => c != decimal_separator) {
+      options = Options { format: Format { decimal_separator, group_separator }, places: 3 }
+      for (zero, point, narrow) in keyboards {
+        keys = in_script(plain, zero).replace(".", "{point}")
+        if point != decimal_separator and [point, narrow].has(group_separator) {
+          expect typed(keys, options) fails :unexpected_key(key) and key == point
+        } else {
+          expect (keys, typed(keys, options).value()) == (keys, amount(plain))
+        }
+      }
+    }
+  }
 }
 
 test "a misleading format is refused" {
