@@ -26,7 +26,8 @@ Options
 Typing
 - A minus is only taken at the start, and is taken there even if the range has no negative numbers.
 - A key that would give too many places is refused, except that zeros at the end of the fraction, after the caret, make way for it.
-- Typing the group separator is refused. `.` and `,` otherwise both type the decimal separator, which steps over one that's just after the caret.
+- Typing the group separator is refused. `.`, `,` and the Arabic `٫` otherwise all type the decimal separator, which steps over one that's just after the caret.
+- The full-width `．` and `，` do what `.` and `,` do, unless the key is itself one of the field's separators. That's only for keys: a paste with one is refused as not a number, with the same exception.
 - Digits of any script are accepted, and shown as 0 to 9.
 - Leading zeros stay until a commit or a step, and aren't grouped. An empty field shows no affixes.
 - The caret stands right after the symbol before it, and arrows and deletions skip group separators and affixes.

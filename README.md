@@ -186,7 +186,7 @@ These are proved of a paste that has already been split into its sign, digits an
 - That a dash in another cell or on another line is never taken for the sign.
 - That a paste isn't misread for a missing group separator, punctuation after it, a dot after its currency or a hidden character, and that a part of the field's text that's cut and pasted back is refused or gives the same number.
 - That the view shows the entry's minus and decimal separator at all, where they and the group separators and affixes are written, and which side of the sign or the decimal separator a click lands on.
-- Other keys, such as another script's digits, which refusal is given, and when zeros make way for a digit.
+- Other keys, such as another script's digits and points, which refusal is given, and when zeros make way for a digit.
 - How a finished number is tidied, and where the caret goes after a commit or a step.
 - `next_tick`, and that an edit or a commit ends a hold.
 - Pressing the other button during a hold: that it takes the steps that were due, as part of the first hold's change, and then starts a hold and a change of its own.

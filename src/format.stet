@@ -61,10 +61,21 @@ pub spec fn Format.adds_no_digits(self) -> Bool {
 pub fn Format.symbol_for(self, key: Char) -> Ascii? {
   if key.is_digit() { return Ascii(Int(key)) }
   if is_minus(key) { return '-' }
-
-  // A keypad has only one of "." and ",", so either will do unless it's what separates groups.
-  if key == @decimal_separator or (key is '.' | ',' and key != @group_separator) { return '.' }
+  if @is_point_key(key) { return '.' }
   Ascii('0' + try unicode.digit_value(key))
+}
+
+// A keyboard may have only one kind of point, so any will do unless it's what separates groups.
+fn Format.is_point_key(self, key: Char) -> Bool {
+  if key == @decimal_separator { return true }
+  key != @group_separator and match key {
+    '.' | ',' | '\u{66b}' => true
+
+    // The full-width forms do what "." and "," do.
+    '\u{ff0e}' => @group_separator != '.'
+    '\u{ff0c}' => @group_separator != ','
+    else => false
+  }
 }
 
 // Says whether this format, or a common one, could start a fraction with `c`.
