@@ -153,6 +153,33 @@ test "a dot right after the prefix is in doubt whichever way the sign is written
   expect shown(after_paste("$(.50)")) == "-$.50|"
 }
 
+// A field that was loaded with -5, and dragged over from before the prefix to the end.
+fn with_minus_unselected() -> Field {
+  var field = Field.new(Options { format: dollars })
+  field.set_value(amount("-5"))
+  field.select(1, field.view().text.size)
+  field
+}
+
+test "where the entry's minus would stay, a paste with a sign of its own is refused" {
+  var field = with_minus_unselected()
+  expect field.paste(each("+7", "+1.500", "-1.500", "(7)", "100,-")) fails :misplaced_minus
+  expect marked(field) == "-$[5.00]"
+  field.paste("7")
+  expect marked(field) == "-$7|"
+  field.select_all()
+  field.paste("+7")
+  expect marked(field) == "$7|"
+}
+
+test "a paste with no sign still asks after the entry's minus, and other text is still no number" {
+  var field = with_minus_unselected()
+  expect field.paste(each("+5-", "+1,23,4")) fails :not_a_number
+  expect field.paste("1.500") fails :ambiguous(whole, _) and whole == amount("1500")
+  field.paste_amount(amount("1500"))
+  expect marked(field) == "-$1,500|"
+}
+
 type Answer = taken(View) | refused(Refusal)
 
 fn answer(take field: Field, text: Str) -> Answer {
