@@ -14,7 +14,7 @@ import ./src/layout { lay_out, offset_keeps_digits }
 import ./src/meaning { digits_in, is_start_of_number, is_written_as }
 import ./src/options { is_range_of, is_step_of, range_of, step_of }
 import ./src/pace { Pace }
-import ./src/paste { has_minus, has_two_signs, read_paste, without_spare_zeros }
+import ./src/paste { has_minus, has_plus, has_sign, has_two_signs, read_paste, without_spare_zeros }
 import ./src/range { Range }
 import ./src/refusal
 
@@ -148,6 +148,13 @@ pub fn Field.paste(edit self, text: Str) fails Refusal {
   // A negative amount never loses its sign, and a paste with two signs is never taken.
   claim if has_minus(text, @format) and succeeds { @entry.symbols.starts_with("-") }
   claim if has_two_signs(text, @format) { fails :not_a_number }
+
+  // A plus never leaves a negative number. Nor can a reading that's picked afterward, since beside
+  // the entry's own minus a paste with a sign is refused with none.
+  claim if has_plus(text, @format) and succeeds { not @entry.symbols.starts_with("-") }
+  claim if has_sign(text, @format) and (before.head() + before.tail()).starts_with("-") {
+    fails :misplaced_minus or fails :not_a_number
+  }
 
   // The range neither picks a reading nor blocks one.
   claim if reading_for(before, text, @format) fails refusal { fails refusal }

@@ -44,6 +44,8 @@ pub spec fn signs_in(text: [Char]) -> [Char] { text.filter(c => counts_as_sign(c
 
 pub spec fn minuses_in(text: [Char]) -> Int { signs_in(text).count(c => c != '+') }
 
+pub spec fn pluses_in(text: [Char]) -> Int { signs_in(text).size - minuses_in(text) }
+
 pub spec fn counts_as_sign(c: Char) -> Bool {
   c is '+' | '(' | '-' | '\u{2212}' | '\u{2013}' | '\u{ff0d}'
 }

@@ -4,7 +4,9 @@ import big { power }
 import unicode
 import ./amount { Amount }
 import ./format { Format, is_group_space }
-import ./meaning { counts_as_sign, is_start_of_number, minuses_in, places_in, signs_in, units_in }
+import ./meaning {
+  counts_as_sign, is_start_of_number, minuses_in, places_in, pluses_in, signs_in, units_in,
+}
 import ./refusal { Refusal }
 import ./wrapping { unwrap, without_hints }
 
@@ -45,6 +47,17 @@ pub spec fn has_minus(text: Str, format: Format) -> Bool {
   has_no_sign_for_separator(format)
     and minuses_in(text.char_list())
       > minuses_in(format.prefix.char_list()) + minuses_in(format.suffix.char_list())
+}
+
+// The same for a plus.
+pub spec fn has_plus(text: Str, format: Format) -> Bool {
+  has_no_sign_for_separator(format)
+    and pluses_in(text.char_list())
+      > pluses_in(format.prefix.char_list()) + pluses_in(format.suffix.char_list())
+}
+
+pub spec fn has_sign(text: Str, format: Format) -> Bool {
+  has_plus(text, format) or has_minus(text, format)
 }
 
 spec fn has_no_sign_for_separator(format: Format) -> Bool {
