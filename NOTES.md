@@ -18,6 +18,7 @@
 11. A negative amount that I paste never loses its sign.
 12. A paste with two signs is never taken.
 13. A dash in another cell or on another line never becomes my number's sign.
+14. A paste with a plus never leaves me a negative number.
 
 ## Other rules
 Options
@@ -41,6 +42,7 @@ Pasting
 - A separator at the very end of a paste may be punctuation, so it settles no doubt: `1.234,` is as ambiguous as `1.234`.
 - A paste may have the field's own affixes, once each, and one sign: a leading plus or minus, a minus after the number, or a pair of round brackets around it. Each affix may be inside or outside the sign, and spaces beside the sign don't matter. Brackets or a minus after the number give the answer that a leading minus would.
 - A minus that follows a point with no digit after it, as in `100,-`, may stand for the cents, so the paste is refused with the positive and the negative number. If the digits are themselves in doubt, as with `1.234,-` in a dollar field, the two negative readings are shown instead.
+- Where the entry's minus isn't selected, a number that's pasted with a sign of its own is refused as a misplaced minus, with no readings. A plus counts, and so does a dash that may stand for the cents. A paste with no sign goes in after the minus, and so does a reading of it that's picked.
 - A second sign, a plus after the number, a bracket without its partner and a pair with no digit inside are refused as not a number. So are other currencies, exponents, and tabs or line breaks between digits.
 - A paste with a tab or a line break anywhere between its minus and its digits is refused as not a number, since a spreadsheet shows a zero as a dash. Beside a plus or inside brackets, a break is just a space.
 - A minus or a bracket that can be read as part of the field's own affix isn't a sign. With the suffix `,-`, `5,-` is 5, and `5-,-`, `5,--` and `(5,-)` are -5.

@@ -113,6 +113,8 @@ Round brackets around the number, or a minus after it, mean the same as a minus 
 | `-<tab>1,234.50`, `-$<tab>5`, `1,234.50<line break>-` | Refused as not a number, since a spreadsheet shows a zero in another cell as a dash |
 | `100,-`, `100.-` | Refused with 100 and -100, since that's also how a price with no cents is written |
 
+Where the entry's own minus isn't selected, as in `-$[5.00]`, a paste with a sign is refused with `:misplaced_minus`, even if the sign is a plus. A paste with no sign goes in after the minus.
+
 A dash or a bracket in the field's own affix isn't a sign, so with the suffix `,-`, `100,-` is just 100.
 
 ## Pastes that are taken without asking
@@ -152,9 +154,11 @@ These hold for every call that returns. The *entry* is the number as plain text,
 
 **A paste's sign**
 - If a paste with a minus or an opening bracket is taken, the entry then starts with a minus. A minus is any of `-`, `−`, `–` and `－`.
+- If a paste with a plus is taken, the entry then doesn't start with a minus.
 - A paste with two signs is refused as not a number. Each plus, minus and opening bracket counts as one.
+- Where the entry's minus isn't selected, a paste with a sign is refused, with no readings.
 
-Both are proved in full only if the field's own affixes and separators have none of those characters. With a suffix such as `,-`, its dash isn't counted, and a paste that leaves the suffix out is only tested. Neither rule says that a minus was meant as the number's sign, or that a positive paste stays positive.
+These are proved in full only if the field's own affixes and separators have none of those characters. With a suffix such as `,-`, its dash isn't counted, and a paste that leaves the suffix out is only tested. None of them says that a minus was meant as the number's sign, or that a paste with no sign stays positive.
 
 **Doubtful pastes**
 

@@ -506,13 +506,18 @@ spec fn Field.is_just_loaded(self) -> Bool {
 }
 
 fn reading_for(entry: Entry, text: Str, format: Format) -> Text fails Refusal {
-  read_paste(text, format, entry.places, entry.has_unselected_digit())
+  read_paste(text, format, entry.places, entry.has_unselected_digit(), entry.has_unselected_minus())
 }
 
 fn Field.paste_symbols(edit self, symbols: Str) fails Refusal {
   spec before = old @entry
 
   claim if before.has_room_for(symbols) { succeeds and @entry.is_after_inserting(before, symbols) }
+  claim if succeeds {
+    @entry.symbols.starts_with("-")
+      == (before.head() + symbols.bytes + before.tail()).starts_with("-")
+  }
+
   claim if succeeds and before.is_all_selected() and is_start_of_number(symbols, symbols.size) {
     @entry.has_number() == (digits_in(symbols).size > 0)
       and is_written_as(@entry.units(), @entry.places, symbols)

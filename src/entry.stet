@@ -26,8 +26,13 @@ pub fn Entry.selection_start(self) -> Size { min(@anchor, @caret) }
 pub fn Entry.selection_end(self) -> Size { max(@anchor, @caret) }
 
 pub fn Entry.has_unselected_digit(self) -> Bool {
-  unselected = @symbols[..@selection_start()] + @symbols[@selection_end()..]
-  unselected.bytes.any(symbol => symbol.is_digit())
+  @unselected().bytes.any(symbol => symbol.is_digit())
+}
+
+pub fn Entry.has_unselected_minus(self) -> Bool { @unselected().starts_with("-") }
+
+fn Entry.unselected(self) -> Text {
+  @symbols[..@selection_start()] + @symbols[@selection_end()..]
 }
 
 pub fn Entry.select(edit self, anchor: Size, caret: Size) {
@@ -100,8 +105,7 @@ pub fn Entry.type_symbol(edit self, symbol: Ascii) fails Refusal {
 pub fn Entry.delete(edit self, motion: Motion) {
   if @anchor == @caret { @move(motion, true) }
   start = @selection_start()
-  rest = @symbols[..start] + @symbols[@selection_end()..]
-  (@symbols, @anchor, @caret) = (rest, start, start)
+  (@symbols, @anchor, @caret) = (@unselected(), start, start)
 }
 
 // What lies before the selection.

@@ -17,21 +17,41 @@ type Numeral {
   runs: List<Text>,
   marks: List<Char>,
 
+  // It has a sign of its own. That may be a plus, for which `sign` is empty.
+  is_signed: Bool,
+
   // It starts with a dot that may belong to the prefix, as in "Rs.500".
   has_prefix_dot: Bool,
 
   // Its minus comes after it, with no suffix between them.
   ends_in_dash: Bool,
 } where runs.size == marks.size + 1 and (not has_prefix_dot or runs[0].is_empty())
+  claim every run in @runs { not run.has('-') }
 
 // Returns the symbols of the text's only plausible reading. They keep their zeros, since "000" may
 // be going into the middle of an entry. Beside digits, the text may be a piece of a longer number.
-pub fn read_paste(text: Str, format: Format, places: Size, is_beside_digits: Bool) -> Text
-    fails Refusal {
+pub fn read_paste(
+  text: Str,
+  format: Format,
+  places: Size,
+  is_beside_digits: Bool,
+  is_beside_minus: Bool,
+) -> Text fails Refusal {
   claim if has_two_signs(text, format) { fails :not_a_number }
   claim if has_minus(text, format) and succeeds { result.starts_with("-") }
+  claim if has_plus(text, format) and succeeds { not result.starts_with("-") }
+  claim if has_sign(text, format) and is_beside_minus {
+    fails :misplaced_minus or fails :not_a_number
+  }
 
   numeral = scan(text, format) else fail :not_a_number
+
+  // The entry's minus would override the paste's own sign, or that of a reading that's picked.
+  if numeral.is_signed and is_beside_minus {
+    _ = numeral.read(format, places, is_beside_digits) catch :ambiguous(_, _) {}
+    fail :misplaced_minus
+  }
+
   numeral.read(format, places, is_beside_digits)
 }
 
@@ -67,6 +87,8 @@ spec fn has_no_sign_for_separator(format: Format) -> Bool {
 fn Numeral.read(self, format: Format, places: Size, is_beside_digits: Bool) -> Text fails Refusal {
   // The sign is kept, and another among the digits is refused.
   claim if succeeds { result.starts_with(@sign) }
+  claim if succeeds and @sign == "" { not result.starts_with("-") }
+  claim succeeds or fails :not_a_number or fails :ambiguous(_, _)
   claim if has_no_sign_for_separator(format) and signs_in(@marks).size > 0 { fails :not_a_number }
 
   // Nobody's "1.234" or "1,234" is silently taken for a thousand times more or less. The one
@@ -195,7 +217,10 @@ pub fn without_spare_zeros(symbols: Str, places: Size) -> Text {
 
 fn scan(text: Str, format: Format) -> Numeral? {
   claim if result is some(numeral) and signs_in(numeral.marks).size == 0 {
-    not has_two_signs(text, format) and (numeral.sign == "-" or not has_minus(text, format))
+    not has_two_signs(text, format)
+      and (numeral.sign == "-" or not has_minus(text, format))
+      and (numeral.sign == "" or not has_plus(text, format))
+      and (numeral.is_signed or not has_sign(text, format))
   }
 
   chars = without_hints(text)
@@ -203,6 +228,7 @@ fn scan(text: Str, format: Format) -> Numeral? {
   var runs: List<Text> = [""], marks = List<Char>()
   for at, c in bare.body {
     invariant signs_in(marks) == signs_in(bare.body[..at])
+    invariant every run in runs { not run.has('-') }
 
     if unicode.digit_value(c) is some(digit) {
       proof no_sign_is_a_digit(c)
@@ -219,6 +245,7 @@ fn scan(text: Str, format: Format) -> Numeral? {
     sign,
     runs,
     marks,
+    is_signed: bare.sign is not :unsigned,
     has_prefix_dot: bare.has_prefix_dot,
     ends_in_dash: bare.ends_in_dash,
   }

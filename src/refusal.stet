@@ -3,7 +3,8 @@
 import ./amount { Amount }
 
 // `:ambiguous` holds a paste read as a whole number, and then as one with a fraction. For a price
-// such as "100,-", it holds the positive number and then the negative one.
+// such as "100,-", it holds the positive number and then the negative one. `:misplaced_minus`
+// is also for a paste with a plus, where the entry's own minus would stay.
 pub type Refusal =
   | unexpected_key(Char)
   | misplaced_minus

@@ -2,7 +2,7 @@
 
 import unicode
 import ./format { is_minus, is_sign }
-import ./meaning { minuses_in, signs_in }
+import ./meaning { minuses_in, pluses_in, signs_in }
 
 // A dash is a minus after the number.
 pub table Sign | is_negative: Bool {
@@ -20,7 +20,7 @@ pub data Bare { sign: Sign, body: [Char], has_prefix_dot: Bool, ends_in_dash: Bo
 pub fn unwrap(chars: [Char], prefix: [Char], suffix: [Char]) -> Bare? {
   from chars
 
-  // Apart from those in the affixes, at most one sign is taken off, and a minus is reported.
+  // Apart from those in the affixes, at most one sign is taken off, and which one is reported.
   claim if result is some(bare) {
     signs_in(chars).size
       <= signs_in(prefix).size + signs_in(suffix).size + signs_in(bare.body).size + 1
@@ -32,6 +32,10 @@ pub fn unwrap(chars: [Char], prefix: [Char], suffix: [Char]) -> Bare? {
     } else {
       minuses_in(chars) <= minuses_in(prefix) + minuses_in(suffix) + minuses_in(bare.body)
     }
+  }
+
+  claim if result is some(bare) and bare.sign is not :plus {
+    pluses_in(chars) <= pluses_in(prefix) + pluses_in(suffix) + pluses_in(bare.body)
   }
 
   // Each affix is either outside the sign or inside it. Both are inside a plus or a minus that
@@ -65,6 +69,7 @@ fn without_affixes(chars: [Char], prefix: [Char], suffix: [Char]) -> [Char] {
   claim signs_in(chars).size
     <= signs_in(prefix).size + signs_in(suffix).size + signs_in(result).size
   claim 0 <= minuses_in(chars) - minuses_in(result) <= minuses_in(prefix) + minuses_in(suffix)
+  claim pluses_in(chars) - pluses_in(result) <= pluses_in(prefix) + pluses_in(suffix)
 
   rest = chars.strip_prefix(prefix) else chars
   inside = rest.strip_suffix(suffix) else rest
@@ -77,6 +82,7 @@ fn without_affixes(chars: [Char], prefix: [Char], suffix: [Char]) -> [Char] {
 fn split_sign(chars: [Char]) -> (Sign, [Char]) {
   claim signs_in(chars).size <= signs_in(result.1).size + 1
   claim minuses_in(chars) == minuses_in(result.1) + if result.0.is_negative { 1 } else { 0 }
+  claim if result.0 is not :plus { pluses_in(chars) == pluses_in(result.1) }
 
   first = chars.first() else return (:unsigned, chars)
   if first == '+' { return (:plus, trimmed(chars[1..])) }

@@ -20,6 +20,7 @@ type Event =
   | point
   | paste_digits(u32)
   | paste(Bool, Numeral)
+  | paste_with_plus(Numeral)
   | paste_in_brackets(Numeral)
   | paste_before_minus(u32)
   | paste_after_prefix(u8)
@@ -157,12 +158,31 @@ fn Model.keeps_a_digit(self) -> Bool {
   not digits(@plain[..min(@anchor, @caret)] + @plain[max(@anchor, @caret)..]).is_empty()
 }
 
-fn Model.paste(edit self, sign: Str, text: Str) fails Refusal {
+fn Model.keeps_the_minus(self) -> Bool {
+  (@plain[..min(@anchor, @caret)] + @plain[max(@anchor, @caret)..]).has('-')
+}
+
+fn Model.reading(self, sign: Str, text: Str) -> Text fails Refusal {
   if @keeps_a_digit() {
-    @insert(model_piece(sign, text, @setup.format, @setup.places))
+    model_piece(sign, text, @setup.format, @setup.places)
   } else {
-    @insert(model_paste(sign, text, @setup.format, @setup.places))
+    model_paste(sign, text, @setup.format, @setup.places)
   }
+}
+
+// `sign` is "", "+" or "-".
+fn Model.paste(edit self, sign: Str, text: Str) fails Refusal {
+  is_second_sign = sign != "" and @keeps_the_minus()
+  keys = @reading(sign.trim_prefix("+"), text) catch refusal {
+    fail if is_second_sign and refusal is :ambiguous(_, _) {
+      Refusal.misplaced_minus
+    } else {
+      refusal
+    }
+  }
+
+  if is_second_sign { fail :misplaced_minus }
+  @insert(keys)
 }
 
 fn Model.neighbor(self, motion: Motion) -> Int {
@@ -273,7 +293,8 @@ fn Model.apply(edit self, event: Event) fails Refusal {
     :delete(_) => @note_change(before, :deletions)
     :paste_digits(_) | :paste(_, _) | :paste_after_prefix(_) | :paste_amount(_, _) | :step(_, _) =>
       @note_change(before, none)
-    :paste_in_brackets(_) | :paste_before_minus(_) | :revert => @note_change(before, none)
+    :paste_with_plus(_) | :paste_in_brackets(_) | :paste_before_minus(_) | :revert =>
+      @note_change(before, none)
     :commit => @saved = @plain
     :move(_, _) | :click(_) | :drag(_, _) | :select_all => if @snapshot() != before { @run = none }
     :set_value(_, _) | :clear => (@undoable, @redoable, @run, @saved) = ([], [], none, @plain)
@@ -296,6 +317,7 @@ fn Model.perform(edit self, event: Event) fails Refusal {
     }
     :paste_digits(number) => @insert("{number}")
     :paste(is_negative, numeral) => @paste(sign_of(is_negative), numeral.unsigned())
+    :paste_with_plus(numeral) => @paste("+", numeral.unsigned())
     :paste_in_brackets(numeral) => @paste("-", numeral.unsigned())
     :paste_before_minus(number) => @paste("-", "{number}")
     :paste_after_prefix(number) => {
@@ -372,6 +394,7 @@ fn apply(edit field: Field, model: Model, event: Event) fails Refusal {
     :point => field.type_key(model.setup.format.decimal_separator)
     :paste_digits(number) => field.paste("{number}")
     :paste(is_negative, numeral) => field.paste(sign_of(is_negative) + numeral.unsigned())
+    :paste_with_plus(numeral) => field.paste("+{numeral.unsigned()}")
     :paste_in_brackets(numeral) => field.paste("({numeral.unsigned()})")
     :paste_before_minus(number) => field.paste("{number}-")
     :paste_after_prefix(number) => field.paste("{model.setup.format.prefix}.{number}")
