@@ -4,6 +4,10 @@ import numberfield { Field, Format, Options, Refusal, View }
 import ./helpers { amount, dollars, formats, german, marked, odd_formats, shown, typed }
 import ./readings { Numeral }
 
+const kroner = Format { ..german, suffix: ",-" }
+
+fn price_or_debt(price: Str) -> Refusal { :ambiguous(amount(price), amount("-{price}")) }
+
 fn after_paste(text: Str, format: Format = dollars) -> Field {
   var field = Field.new(Options { format })
   field.paste(text)
@@ -107,9 +111,8 @@ test "a minus in the number's own cell is its sign" {
 }
 
 test "a dash in the field's own suffix isn't a sign" {
-  kroner = Format { ..german, suffix: ",-" }
   expect shown(after_paste("5,-", kroner)) == "5|,-"
-  expect shown(after_paste(each("-5,-", "5-", "5-,-", "5,--", "(5,-)", "(5),-"), kroner)) == "-5|,-"
+  expect shown(after_paste(each("-5,-", "5-", "5-,-", "(5,-)", "(5),-"), kroner)) == "-5|,-"
   expect after_paste("5-", Format { suffix: "-" }).value() == amount("5.00")
 }
 
@@ -129,9 +132,42 @@ test "a dash in place of the cents gives both the price and the negative amount"
     ("1.234,- €", german, "1234"),
   )
 
-  both = Refusal.ambiguous(amount(price), amount("-{price}"))
   var field = Field.new(Options { format })
-  expect field.paste(text) fails refusal and refusal == both
+  expect field.paste(text) fails refusal and refusal == price_or_debt(price)
+}
+
+test "a mark just before a dash for the cents is the point, and never punctuation" {
+  (text, format) = each(("1.234,-", dollars), ("1,234.-", german))
+  var field = Field.new(Options { format })
+  expect field.paste(text) fails refusal and refusal == price_or_debt("1234")
+  field.paste_amount(amount("1234"))
+  expect shown(field) == if format == dollars { "$1,234|" } else { "1.234| €" }
+}
+
+test "with no dash after it, a mark at the end may still be punctuation" {
+  var field = Field.new(Options { format: dollars })
+  both = Refusal.ambiguous(amount("-1234"), amount("-1.234"))
+  expect field.paste("-1.234,") fails refusal and refusal == both
+  expect field.paste(each("100,--", "(5]")) fails :not_a_number
+}
+
+test "a minus after a suffix that ends in a dash gives both the price and the negative amount" {
+  var field = Field.new(Options { format: kroner, places: 0 })
+  expect field.paste(each("1250,--", "1250,- -")) fails refusal and refusal == price_or_debt("1250")
+  expect field.paste("1,250,--") fails :not_a_number
+}
+
+test "no other sign beside a suffix that ends in a dash is in doubt" {
+  (text, expected) = each(
+    ("1250,-", "1.250|,-"),
+    ("-1250,-", "-1.250|,-"),
+    ("1250-,-", "-1.250|,-"),
+    ("(1250,-)", "-1.250|,-"),
+  )
+
+  var field = Field.new(Options { format: kroner, places: 0 })
+  field.paste(text)
+  expect shown(field) == expected
 }
 
 test "beside other digits, a dash in place of the cents has no readings" {
@@ -283,7 +319,7 @@ fn layouts(format: Format) -> List<List<Text>> {
 }
 
 test "a break parts a minus from its digits, and anywhere else it's just a space" {
-  format = each(all_formats + [Format { ..german, suffix: ",-" }])
+  format = each(all_formats + [kroner])
   field = Field.new(Options { format })
   for parts in layouts(format) {
     [minus, digit] = ["−", "5"].filter_map(part => parts.find(part)) else panic("both are there")
