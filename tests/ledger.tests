@@ -1,8 +1,8 @@
 // Pastes of negative amounts as spreadsheets and bank statements write them.
 
 import numberfield { Field, Format, Options, Refusal, View }
-import ./helpers { amount, dollars, formats, german, marked, odd_formats, shown, typed }
-import ./readings { Numeral }
+import ./helpers { amount, dollars, formats, german, grouped, marked, odd_formats, shown, typed }
+import ./readings { Numeral, model_paste }
 
 const kroner = Format { ..german, suffix: ",-" }
 
@@ -356,4 +356,70 @@ test "an amount that's pasted with the cells around it is never taken as negativ
     :taken(view) = answer(Field.new(Options { format, places: 5 }), text) else continue
     expect (text, view.value?.units.sign() == -1) == (text, false)
   }
+}
+
+test "a price with a dash for its cents is offered as that price, in any notation and field" {
+  (format, places) = (each(all_formats), each(0, 2, 3))
+  field = Field.new(Options { format, places })
+  for size in 1..=7 {
+    price = "1234567".first_bytes(size)
+    for separator in ".,' ".chars {
+      for point in ".,٫".char_list().filter(c => c != separator) {
+        for sizes in [[3, 3], [3, 2], [9, 9]] {
+          text = "{format.prefix}{grouped(price, separator, sizes)}{point}–{format.suffix}"
+          expect (text, answer(field, text)) == (text, :refused(price_or_debt(price)))
+        }
+      }
+    }
+  }
+}
+
+// Pastes a number and the field's suffix, which ends in a dash, with one more dash after it.
+fn expect_to_offer_price(number: Str, options: Options) {
+  written = "{number}{options.format.suffix}"
+  price = model_paste("", number, options.format, options.places) catch _ { none }
+  for at, field in fields_to_paste_into(options) {
+    expect answer(field, "{written}\t-") == :refused(:not_a_number)
+    for text in ["{written}-", "{written} –"] {
+      given = answer(field, text)
+      :refused(:ambiguous(first, second)) = given else {
+        // Beside digits, it may be a piece that no reading could stand for.
+        expect (text, given) == (text, :refused(:not_a_number))
+        expect price is none or at > 0
+        continue
+      }
+
+      expect price is some(plain) and first.with_places(12) == amount(plain).with_places(12)
+      expect second == amount("-{first}")
+
+      // Picking the price does what pasting it with no minus would.
+      var picked = copy field
+      picked.paste_amount(first) catch refusal {
+        expect (text, answer(field, written)) == (text, :refused(refusal))
+        continue
+      }
+
+      expect answer(field, written) is :taken(view) and view.value == picked.value()
+    }
+  }
+}
+
+const dashed_suffixes: List<Text> = [",-", ".–", "/-", " kr.-", "-", " --"]
+
+test "a doubtful price with a minus after a suffix's dash is never taken, or offered wrongly" {
+  format = Format { ..each(dollars, german), suffix: each(dashed_suffixes) }
+  for places in [0, 2, 3] {
+    for number in "0 007 1250 .50 ,50 5. 0,500 1,500 1.500 1.234, 1000,000 1.5000 5k".words() {
+      expect_to_offer_price(number, Options { format, places })
+    }
+  }
+}
+
+test "no price with a minus after a suffix's dash is taken, or offered wrongly" (
+  numeral: Numeral,
+  choices: (u8, u8, u8),
+) {
+  suffix = dashed_suffixes[choices.0 % dashed_suffixes.size]
+  format = Format { ..all_formats[choices.1 % all_formats.size], suffix }
+  expect_to_offer_price(numeral.unsigned(), Options { format, places: choices.2 % 6 })
 }
