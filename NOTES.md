@@ -1,8 +1,7 @@
 # Notes
 
 ## Open questions
-- **Is `100,-` a negative amount?** It has a minus after the number, but it's also how much of Europe writes a price with no cents. So by rule 3, `100,-` and `100.-` are refused with 100 and -100, unless the dash is part of the field's own suffix. They could be taken as -100 unasked instead.
-- **Should a field whose own affixes look like a sign ask?** With the suffix `-`, `5-` is the field's own text for 5, and so is `(5)` with the prefix `(` and the suffix `)`. Both are taken as 5, though a ledger would mean -5.
+None.
 
 ## Rules that must always hold
 1. When separators move, the same digits stay before my caret.
@@ -38,14 +37,15 @@ Pasting
 - A lone `.` or `,` that could mark either a group or the fraction gives two readings, unless the text is grouped just as this field groups it and the fraction has more places than the field allows. So a dollar field with two places takes `1,500` and refuses `1.500`, and with three places it refuses both.
 - A paste that starts with the field's group separator, such as `,500`, is refused, since it may be the end of a longer number.
 - If a paste's only mark is the field's group separator, with three or more digits after it, it's never taken for a fraction unasked. Where it could be one, `1000,000` is refused with 1000000 and 1000.000, whatever the places are. The exception has only zeros before the mark: `0,500` by itself is only ever a fraction.
-- Beside digits that stay in the entry, a paste may be a piece of a longer number. There it's refused as not a number if its only mark is the field's group separator and it isn't a whole number's grouping, as with `000,000`, `2,3` or `1000,000`. An ambiguous one that starts with 0 or with a dot right after the prefix, or ends in a separator, is refused as not a number, with no readings, since picking one would lose or add a zero or a point.
+- Beside digits that stay in the entry, a paste may be a piece of a longer number. There it's refused as not a number if its only mark is the field's group separator and it isn't a whole number's grouping, as with `000,000`, `2,3` or `1000,000`. An ambiguous one that starts with 0 or with a separator, or ends in one, is refused as not a number, with no readings, since picking one would lose or add a zero or a point.
 - A separator at the very end of a paste may be punctuation, so it settles no doubt: `1.234,` is as ambiguous as `1.234`.
-- A paste may have the field's own affixes, once each, and one sign: a leading plus or minus, a minus after the number, or a pair of round brackets around it. Each affix may be inside or outside the sign, and spaces beside the sign don't matter. Brackets or a minus after the number give the answer that a leading minus would.
-- A minus that follows a point with no digit after it, as in `100,-`, may stand for the cents, so the paste is refused with the positive and the negative number. If the digits are themselves in doubt, as with `1.234,-` in a dollar field, the two negative readings are shown instead.
+- A paste may have the field's own affixes, once each, and one sign: a leading plus or minus, a minus after the number, or a pair of round brackets around it. Each affix may be inside or outside the sign, and spaces beside the sign don't matter. Apart from the cases below, brackets or a minus after the number give the answer that a leading minus would.
+- A minus that follows a point with no digit after it, as in `100,-`, may stand for the cents, so the paste is refused with the positive and the negative number. That mark is the point, and never punctuation, so `1.234,-` offers 1234 and -1234 in any field.
+- A minus after a suffix that ends in a dash, as in `1250,--`, also gives the positive and the negative number. That includes `5--` with the suffix `-`. If the digits are in doubt as well, as with `1,250,--`, it's refused as not a number.
 - Where the entry's minus isn't selected, a number that's pasted with a sign of its own is refused as a misplaced minus, with no readings. A plus counts, and so does a dash that may stand for the cents. A paste with no sign goes in after the minus, and so does a reading of it that's picked.
 - A second sign, a plus after the number, a bracket without its partner and a pair with no digit inside are refused as not a number. So are other currencies, exponents, and tabs or line breaks between digits.
 - A paste with a tab or a line break anywhere between its minus and its digits is refused as not a number, since a spreadsheet shows a zero as a dash. Beside a plus or inside brackets, a break is just a space.
-- A minus or a bracket that can be read as part of the field's own affix isn't a sign. With the suffix `,-`, `5,-` is 5, and `5-,-`, `5,--` and `(5,-)` are -5.
+- A minus or a bracket that can be read as part of the field's own affix isn't a sign. With the suffix `,-`, `5,-` is 5, and `5-,-` and `(5,-)` are -5. So `5-` is 5 with the suffix `-`, and so is `(5)` with the affixes `(` and `)`.
 - Direction marks and zero-width spaces in a paste are ignored. A hidden character that may change the number, such as a soft hyphen or a right-to-left override, is refused.
 - A dot right after the field's prefix may belong to it, unless the prefix itself ends in a dot. So `Rs.500`, `₹.500` and `$.50` are never taken for a half unasked, though `$ .50` and `.50` are. A prefix of only spaces or direction marks counts as none.
 - Zeros beyond the field's places are dropped, and any other digit there is refused.

@@ -112,10 +112,11 @@ Round brackets around the number, or a minus after it, mean the same as a minus 
 | `(-5)`, `(5)-`, `+5-`, `5+`, `(5`, `((5))` | Refused as not a number |
 | `-<tab>1,234.50`, `-$<tab>5`, `1,234.50<line break>-` | Refused as not a number, since a spreadsheet shows a zero in another cell as a dash |
 | `100,-`, `100.-` | Refused with 100 and -100, since that's also how a price with no cents is written |
+| `1.234,-` | Refused with 1234 and -1234, since a mark just before such a dash is the point |
 
 Where the entry's own minus isn't selected, as in `-$[5.00]`, a paste with a sign is refused with `:misplaced_minus`, even if the sign is a plus. A paste with no sign goes in after the minus.
 
-A dash or a bracket in the field's own affix isn't a sign, so with the suffix `,-`, `100,-` is just 100.
+A dash or a bracket in the field's own affix isn't a sign, so with the suffix `,-`, `100,-` is just 100. One more minus after that suffix asks, so `100,--` is refused with 100 and -100. If the digits are in doubt too, it's refused as not a number.
 
 ## Pastes that are taken without asking
 
@@ -132,7 +133,6 @@ No rule can know what every writer meant. These pastes are taken, though a perso
 | Starts with a prefix that itself ends in a dot | `Rs.500` where the prefix is `Rs.` | 500 | 0.500 |
 | Is a list that looks like one grouped number | `100 200`, `100,200,300` | 100200, 100200300 | Several numbers |
 | Has the field's own affixes, and they look like a sign | `5-` where the suffix is `-`, or `(5)` where the affixes are `(` and `)` | 5 | -5 |
-| Has a minus after a suffix that ends in one | `5,--` where the suffix is `,-` | -5 | A price of 5 |
 
 ## What's proved
 
@@ -162,10 +162,11 @@ These are proved in full only if the field's own affixes and separators have non
 
 **Doubtful pastes**
 
-These are proved of a paste that has already been split into its sign, digits and marks. Splitting it, and seeing whether digits stay in the entry beside it, are only tested.
+These are proved of a paste that has already been split into its sign, digits and marks. Splitting it, and seeing whether digits stay in the entry beside it, are only tested. They take it that a paste with a sign isn't going in beside the entry's own minus.
 
-- A paste like `1.234` or `1,234` is never read as a fraction unasked. That's one to three digits that don't start with 0, a `.` or `,`, and three more digits. It's refused as ambiguous, unless the mark is the field's group separator and the field has fewer than three places.
-- Nor is a paste like `1000,000` where commas group. Its only mark is the field's group separator, with more than zeros before it and three or more digits after it. If that mark is `.` or `,` and no digits stay in the entry, it's either read as a whole number, or refused with that number and the fraction, both with its sign.
+- A paste like `1.234` or `1,234` is never read as a fraction unasked. That's one to three digits that don't start with 0, a `.` or `,`, and three more digits. It's refused as ambiguous, unless the mark is the field's group separator and the field has fewer than three places, or it's a price as below.
+- Nor is a paste like `1000,000` where commas group. Its only mark is the field's group separator, with more than zeros before it and three or more digits after it. If that mark is `.` or `,`, no digits stay in the entry and it isn't a price as below, it's either read as a whole number, or refused with that number and the fraction, both with its sign.
+- A price like `100,-`, or one with a minus after a suffix that ends in a dash, is never taken. It's refused as not a number, or with a number that isn't negative and then its negative.
 - Beside digits that stay in the entry, a paste like `$.50`, whose dot may belong to the prefix, is refused as not a number.
 
 **Committing and stepping**
@@ -185,8 +186,8 @@ These are proved of a paste that has already been split into its sign, digits an
 
 ## What's only tested
 
-- Which readings any other paste has, and so which are refused as ambiguous. Apart from a paste like `1000,000`, that goes for the two readings that are shown too, and their signs. Pastes are compared with a model that writes their digits in each notation, on a grid of short texts with one or two marks and on generated longer ones.
-- That brackets or a minus after the number get the answer that a leading minus would, that `100,-` gives both signs, and that a plus after the number or a bracket without its partner is refused.
+- Which readings any other paste has, and so which are refused as ambiguous. Apart from what's said above of `1000,000` and of prices, that goes for the two readings that are shown too, and their signs. Pastes are compared with a model that writes their digits in each notation, on a grid of short texts with one or two marks and on generated longer ones.
+- That brackets or a minus after the number get the answer that a leading minus would, that `100,-` and the like ask and offer the right price, and that a plus after the number or a bracket without its partner is refused.
 - That a dash in another cell or on another line is never taken for the sign.
 - That a paste isn't misread for a missing group separator, punctuation after it, a dot after its currency or a hidden character, and that a part of the field's text that's cut and pasted back is refused or gives the same number.
 - That the view shows the entry's minus and decimal separator at all, where they and the group separators and affixes are written, and which side of the sign or the decimal separator a click lands on.

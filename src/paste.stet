@@ -25,6 +25,9 @@ type Numeral {
 
   // Its minus comes after it, with no suffix between them.
   ends_in_dash: Bool,
+
+  // Its minus comes after a suffix that ends in a dash, as in "100,--".
+  has_second_dash: Bool,
 } where runs.size == marks.size + 1 and (not has_prefix_dot or runs[0].is_empty())
   claim every run in @runs { not run.has('-') }
 
@@ -94,7 +97,7 @@ fn Numeral.read(self, format: Format, places: Size, is_beside_digits: Bool) -> T
   // Nobody's "1.234" or "1,234" is silently taken for a thousand times more or less. The one
   // exception is this field's own group separator, if the field has no room for three places.
   claim if @could_be_thousands() and (places >= 3 or @marks[0] != format.group_separator) {
-    fails :ambiguous(_, _)
+    if @has_second_dash { fails :not_a_number } else { fails :ambiguous(_, _) }
   }
 
   // Nor is it ever taken for a fraction, in any field.
@@ -112,9 +115,19 @@ fn Numeral.read(self, format: Format, places: Size, is_beside_digits: Bool) -> T
     all_digits = @sign.bytes + @runs[0].bytes + @runs[1].bytes
     with_point = @sign.bytes + @runs[0].bytes + ['.'] + @runs[1].bytes
     succeeds
+      or @has_second_dash
       or (fails :ambiguous(whole, fraction)
         and is_amount_in(whole, all_digits)
         and is_amount_in(fraction, with_point))
+  }
+
+  // What may be a price is never taken for a debt unasked, and any offer has both signs.
+  claim if @has_second_dash or @has_dash_for_cents() {
+    fails :not_a_number
+      or (fails :ambiguous(price, debt)
+        and price.units.value() >= 0
+        and debt.units.value() == -price.units.value()
+        and debt.places == price.places)
   }
 
   // Beside digits, a dot that may belong to the prefix is neither taken nor asked about.
@@ -127,23 +140,34 @@ fn Numeral.read(self, format: Format, places: Size, is_beside_digits: Bool) -> T
 
   // An Amount has no spare leading zero and no point at either end, so picking one would move the
   // digits beside it.
-  would_be_reshaped = @runs[0].starts_with("0") or @has_prefix_dot or @runs[@marks.size].is_empty()
+  would_be_reshaped =
+    @runs[0].starts_with("0") or @runs[0].is_empty() or @runs[@marks.size].is_empty()
   can_be_picked = not (is_beside_digits and would_be_reshaped)
-  @read_alone(format, places) catch refusal {
-    fail if can_be_picked { refusal } else { Refusal.not_a_number }
+  may_be_price = @has_second_dash or @has_dash_for_cents()
+
+  // With both its digits and its sign in doubt, it has too many readings to offer.
+  reading = @read_alone(format, places) catch refusal {
+    fail if can_be_picked and not may_be_price { refusal } else { Refusal.not_a_number }
   }
+
+  if may_be_price {
+    fail if can_be_picked { doubt_about_sign(reading) } else { Refusal.not_a_number }
+  }
+
+  reading
 }
+
+// "100,-" may be a price with no cents, and not a negative amount.
+fn Numeral.has_dash_for_cents(self) -> Bool { @ends_in_dash and @runs[@marks.size].is_empty() }
 
 fn Numeral.read_alone(self, format: Format, places: Size) -> Text fails Refusal {
   reading = @only_reading(format, places)
   if @has_prefix_dot { fail @doubt_about(reading) }
 
   // A point with no digit after it may be a full stop or a list's comma, so it settles no doubt.
-  if reading.ends_with(".") { _ = @without_last_mark().only_reading(format, places) }
-
-  // "100,-" may be a price with no cents, and not a negative amount.
-  if @ends_in_dash and @runs[@marks.size].is_empty() {
-    fail :ambiguous(amount_of(reading.trim_prefix("-")), amount_of(reading))
+  // Before a dash, though, it can only be the point.
+  if reading.ends_with(".") and not @has_dash_for_cents() {
+    _ = @without_last_mark().only_reading(format, places)
   }
 
   reading
@@ -173,6 +197,13 @@ fn Numeral.only_reading(self, format: Format, places: Size) -> Text fails Refusa
 // Offers all of the digits as a whole number, and then the fraction.
 fn Numeral.doubt_about(self, fraction: Str) -> Refusal {
   :ambiguous(amount_of(@sign + @runs.join("")), amount_of(fraction))
+}
+
+// Offers the positive number, and then the negative one.
+fn doubt_about_sign(reading: Str) -> Refusal {
+  amount = amount_of(reading)
+  price = Amount { ..amount, units: amount.units.abs() }
+  :ambiguous(price, Amount { ..price, units: price.units.neg() })
 }
 
 // One to three digits that don't start with 0, a point or a comma, and then three digits.
@@ -248,6 +279,7 @@ fn scan(text: Str, format: Format) -> Numeral? {
     is_signed: bare.sign is not :unsigned,
     has_prefix_dot: bare.has_prefix_dot,
     ends_in_dash: bare.ends_in_dash,
+    has_second_dash: bare.has_second_dash,
   }
 }
 

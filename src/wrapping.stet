@@ -13,7 +13,13 @@ pub table Sign | is_negative: Bool {
   dash         | true
 }
 
-pub data Bare { sign: Sign, body: [Char], has_prefix_dot: Bool, ends_in_dash: Bool }
+pub data Bare {
+  sign: Sign,
+  body: [Char],
+  has_prefix_dot: Bool,
+  ends_in_dash: Bool,
+  has_second_dash: Bool,
+}
 
 // Any other affix or sign is left in the body, to be refused, because it may change the meaning, as
 // in "5k", "(-5)" or another currency. Returns none if the minus belongs to another cell or line.
@@ -39,10 +45,12 @@ pub fn unwrap(chars: [Char], prefix: [Char], suffix: [Char]) -> Bare? {
   }
 
   // Each affix is either outside the sign or inside it. Both are inside a plus or a minus that
-  // leads.
+  // leads, and the suffix is inside a second dash, even if that makes the text end as it does.
   sign_leads = chars.first() is some(first) and is_sign(first)
+  has_second_dash = ends_in_second_dash(chars, suffix)
+  suffix_is_last = chars.ends_with(suffix) and not sign_leads and not has_second_dash
   (outer_prefix, inner_prefix) = outer_and_inner(prefix, chars.starts_with(prefix))
-  (outer_suffix, inner_suffix) = outer_and_inner(suffix, chars.ends_with(suffix) and not sign_leads)
+  (outer_suffix, inner_suffix) = outer_and_inner(suffix, suffix_is_last)
   signed = without_affixes(chars, outer_prefix, outer_suffix)
   (sign, inside) = split_sign(signed)
   body = without_affixes(inside, inner_prefix, inner_suffix)
@@ -56,7 +64,17 @@ pub fn unwrap(chars: [Char], prefix: [Char], suffix: [Char]) -> Bare? {
     body,
     has_prefix_dot: could_take_dot(prefix) and after_prefix?.first() == '.',
     ends_in_dash: sign is :dash and (inner_suffix.is_empty() or not inside.ends_with(inner_suffix)),
+    has_second_dash,
   }
+}
+
+// The suffix ends in a dash, and a minus follows it.
+fn ends_in_second_dash(chars: [Char], suffix: [Char]) -> Bool {
+  suffix.last() is some(dash)
+    and is_minus(dash)
+    and chars.last() is some(last)
+    and is_minus(last)
+    and trimmed(chars[..chars.size - 1]).ends_with(suffix)
 }
 
 fn outer_and_inner(affix: [Char], is_outside: Bool) -> ([Char], [Char]) {
