@@ -212,7 +212,46 @@ test "a paste loses spare zeros, but is never rounded" {
   expect pasted("1.5000") == amount("1.50")
   expect pasted("12.00", dollars, 0) == amount("12")
   expect pasted("3.14159") fails :too_many_places
-  expect pasted(each("1,5", ".0"), dollars, 0) fails :too_many_places
+  expect pasted(each("1,5", ".5"), dollars, 0) fails :too_many_places
+}
+
+// Makes a dollar field from keys that have a | at the caret.
+fn with_caret(keys: Str, places: Size = 2) -> Field {
+  var field = typed(keys.replace("|", ""), Options { format: dollars, places })
+  for _ in 0..(keys.cut('|').1?.size else 0) { field.move(:left) }
+  field
+}
+
+fn pasting_at(keys: Str, text: Str, places: Size = 2) -> Field {
+  var field = with_caret(keys, places)
+  field.paste(text)
+  field
+}
+
+test "a paste loses spare zeros after the entry's point too" {
+  (keys, text) = each(("12.|", "500"), ("12.5|", "000"), ("12.|00", "500"))
+  expect shown(pasting_at(keys, text)) == "$12.50|"
+}
+
+test "no zero is dropped if another digit would still be beyond the places" {
+  (keys, text) = each(("12.|", "501"), ("12.|34", "500"), ("12.|4", "50"))
+  expect pasting_at(keys, text) fails :too_many_places
+}
+
+test "with no places, a paste of just a point and zeros adds nothing" {
+  field = pasting_at("|", ".00", 0)
+  expect shown(field) == "$0|" and field.value() == amount("0")
+  expect shown(pasting_at("-|", ".00", 0)) == "-$0|"
+  expect shown(pasting_at("12|", ".00", 0)) == "$12|"
+  expect pasting_at("|", ".50", 0) fails :too_many_places
+}
+
+test "with no places, zeros and their point aren't dropped before more digits" {
+  expect pasting_at(each("1|2", "1|0", "|2"), each(".00", "5.0"), 0) fails :too_many_places
+}
+
+test "with no places, a point that ends a paste is dropped wherever it goes" {
+  expect shown(pasting_at("1|2", "5.", 0)) == "$15|2"
 }
 
 test "a paste goes in at the caret" {
