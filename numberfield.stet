@@ -156,6 +156,11 @@ pub fn Field.paste(edit self, text: Str) fails Refusal {
     fails :misplaced_minus or fails :not_a_number
   }
 
+  // Dropping zeros never changes the number.
+  claim if reading_for(before, text, @format) returns symbols {
+    if succeeds { @entry.has_number_after_pasting(before, symbols) }
+  }
+
   // The range neither picks a reading nor blocks one.
   claim if reading_for(before, text, @format) fails refusal { fails refusal }
   claim if reading_for(before, text, @format) returns symbols {
@@ -176,6 +181,10 @@ pub fn Field.paste_amount(edit self, reading: Amount) fails Refusal {
   claim if before.is_all_selected() and reading.places <= before.places { succeeds }
   claim if before.is_all_selected() and succeeds {
     @value() is some(shown) and shown.is_same_number(reading)
+  }
+
+  claim if reading.text() returns symbols {
+    if succeeds { @entry.has_number_after_pasting(before, symbols) }
   }
 
   claim if reading.text() returns symbols {

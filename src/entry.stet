@@ -3,7 +3,7 @@
 
 import big { power }
 import ./amount { Amount }
-import ./meaning { digits_in, is_start_of_number, places_in, units_in }
+import ./meaning { digits_in, is_start_of_number, is_written_as, places_in, units_in }
 import ./refusal { Refusal }
 
 // `symbols` is plain text such as "-1234.5", or the start of some, such as "-" or "12.". The caret
@@ -124,6 +124,13 @@ pub spec fn Entry.is_after_inserting(self, before: Entry, inserted: [u8]) -> Boo
   @symbols.bytes == before.head() + inserted + before.tail()
     and @caret == before.head().size + inserted.size
     and @anchor == @caret
+}
+
+// The number is the one that those symbols spell along with the ones around them. With no places, a
+// bare point at their end is only punctuation.
+pub spec fn Entry.has_number_after_pasting(self, before: Entry, pasted: [u8]) -> Bool {
+  kept = if @places == 0 and pasted.last() == '.' { pasted[..pasted.size - 1] } else { pasted }
+  is_written_as(@units(), @places, before.head() + kept + before.tail())
 }
 
 // Where a motion takes the caret if the selection doesn't stop it.

@@ -3,7 +3,7 @@ import numberfield { Amount, Field, Format, Options, Refusal }
 import unicode
 import ./helpers {
   FormatIndex, amount, chinese, dollars, formats, french, german, grouped, odd_formats, shown,
-  typed,
+  typed, ungrouped,
 }
 
 fn pasted(text: Str, format: Format = dollars, places: Size = 2) -> Amount? {
@@ -252,6 +252,38 @@ test "with no places, zeros and their point aren't dropped before more digits" {
 
 test "with no places, a point that ends a paste is dropped wherever it goes" {
   expect shown(pasting_at("1|2", "5.", 0)) == "$15|2"
+}
+
+// Pastes in place of some of the keys, and compares the answer with what the digits then spell.
+fn expect_number_as_spelled(keys: Str, start: Size, end: Size, text: Str, places: Size) {
+  var field = typed(keys, Options { format: ungrouped, places })
+  field.select(start, end)
+  spelled = keys[..start] + text + keys[end..]
+  exact = Amount.read(spelled)?.with_places(places)
+  field.paste(text) catch _ {
+    // Zeros after the caret only make way if they were already in an entry with a point.
+    is_blocked = end < keys.size and text.has('.') and not keys.has('.')
+    expect (spelled, exact is none or is_blocked) == (spelled, true)
+    return
+  }
+
+  expect (spelled, exact is not none, field.value()) == (spelled, true, exact)
+}
+
+test "wherever a paste goes, it's taken if the number fits the places, and gives just that number" {
+  places = each(0..=3)
+  pastes =
+    "0 00 5 50 5000 5001 .0 .0000 .5 .50 .5000 0.0 5.0 5.00 5.5000 -5.0 -.0 -0.50".words().list()
+  for keys in [
+    "", "-", "0", "00", "-0", "12", "100", ".", "-.", "1.", "1.5", "1.0", "-1.50", "1.05",
+  ] {
+    if keys.cut('.').1 is some(fraction) and (places == 0 or fraction.size > places) { continue }
+    for start in 0..=keys.size {
+      for end in start..=keys.size {
+        for text in pastes { expect_number_as_spelled(keys, start, end, text, places) }
+      }
+    }
+  }
 }
 
 test "a paste goes in at the caret" {
