@@ -1,7 +1,7 @@
 # Notes
 
 ## Open questions
-None.
+- **With no places, should `5.0` go in before other digits?** At `1|2` the digits spell 15.02, and dropping the zero would leave 152. So by rule 15 it's refused, like `.00`. It could be read as a plain 5 instead, as `5.` is.
 
 ## Rules that must always hold
 1. When separators move, the same digits stay before my caret.
@@ -18,6 +18,7 @@ None.
 12. A paste with two signs is never taken.
 13. A dash in another cell or on another line never becomes my number's sign.
 14. A paste with a plus never leaves me a negative number.
+15. Dropping zeros never changes my number.
 
 ## Other rules
 Options
@@ -48,7 +49,8 @@ Pasting
 - A minus or a bracket that can be read as part of the field's own affix isn't a sign. With the suffix `,-`, `5,-` is 5, and `5-,-` and `(5,-)` are -5. So `5-` is 5 with the suffix `-`, and so is `(5)` with the affixes `(` and `)`.
 - Direction marks and zero-width spaces in a paste are ignored. A hidden character that may change the number, such as a soft hyphen or a right-to-left override, is refused.
 - A dot right after the field's prefix may belong to it, unless the prefix itself ends in a dot. So `Rs.500`, `₹.500` and `$.50` are never taken for a half unasked, though `$ .50` and `.50` are. A prefix of only spaces or direction marks counts as none.
-- Zeros beyond the field's places are dropped, and any other digit there is refused.
+- Zeros at the end of a paste or a picked reading that fall beyond the field's places are dropped, whether the point is the paste's or the entry's. Any other digit there is refused.
+- With no places, the point is dropped with its zeros, and `.00` leaves 0 if no other digit stays. Before more digits that would change the number, so `.00` and `5.0` are refused at `1|2`. A point with nothing after it is dropped anywhere, so `5.` there gives 152.
 
 Committing and stepping
 - Committing an entry with no digit clears it. Stepping one starts from 0.

@@ -149,6 +149,7 @@ These hold for every call that returns. The *entry* is the number as plain text,
 
 **Typing and pasting**
 - Whatever the range is, and wherever the caret is, a digit from 0 to 9, `-` or the decimal separator replaces the selection if that leaves the start of a number that fits the places. So does a paste, once its reading is known.
+- Dropping zeros never changes the number. If a paste or a picked reading is taken, the value is exactly what its reading spells along with the rest of the entry. With no places, a point at the very end of the reading isn't counted.
 - A reading that's picked in place of the whole entry becomes the value, with its sign, or is refused. It's taken if it has no more places than the field. The same goes for `set_value`.
 - A refused key, paste or `set_value` changes nothing.
 
@@ -191,7 +192,7 @@ These are proved of a paste that has already been split into its sign, digits an
 - That a dash in another cell or on another line is never taken for the sign.
 - That a paste isn't misread for a missing group separator, punctuation after it, a dot after its currency or a hidden character, and that a part of the field's text that's cut and pasted back is refused or gives the same number.
 - That the view shows the entry's minus and decimal separator at all, where they and the group separators and affixes are written, and which side of the sign or the decimal separator a click lands on.
-- Other keys, such as another script's digits and points, which refusal is given, and when zeros make way for a digit.
+- Other keys, such as another script's digits and points, which refusal is given, when zeros make way for a digit, and that a paste isn't refused just for its spare zeros.
 - How a finished number is tidied, and where the caret goes after a commit or a step.
 - `next_tick`, and that an edit or a commit ends a hold.
 - Pressing the other button during a hold: that it takes the steps that were due, as part of the first hold's change, and then starts a hold and a change of its own.

@@ -11,10 +11,10 @@ import ./src/entry { Entry }
 import ./src/format { is_minus }
 import ./src/history { Cause, History }
 import ./src/layout { lay_out, offset_keeps_digits }
-import ./src/meaning { digits_in, is_start_of_number, is_written_as }
+import ./src/meaning { digits_in }
 import ./src/options { is_range_of, is_step_of, range_of, step_of }
 import ./src/pace { Pace }
-import ./src/paste { has_minus, has_plus, has_sign, has_two_signs, read_paste, without_spare_zeros }
+import ./src/paste { has_minus, has_plus, has_sign, has_two_signs, read_paste }
 import ./src/range { Range }
 import ./src/refusal
 
@@ -527,9 +527,9 @@ fn Field.paste_symbols(edit self, symbols: Str) fails Refusal {
       == (before.head() + symbols.bytes + before.tail()).starts_with("-")
   }
 
-  claim if succeeds and before.is_all_selected() and is_start_of_number(symbols, symbols.size) {
-    @entry.has_number() == (digits_in(symbols).size > 0)
-      and is_written_as(@entry.units(), @entry.places, symbols)
+  claim if succeeds and symbols.starts_with("-") { @entry.symbols.starts_with("-") }
+  claim if succeeds {
+    @entry.has_number() and @entry.has_number_after_pasting(before, symbols)
   }
 
   claim if fails { identical(self, old self) }
@@ -537,8 +537,8 @@ fn Field.paste_symbols(edit self, symbols: Str) fails Refusal {
 
   earlier = @entry
 
-  // allow(slow-guard): it's one more pass over text that has just been scanned.
-  @entry.insert(without_spare_zeros(symbols, @entry.places))
+  // allow(slow-guard): it's at most one more pass over text that has just been scanned.
+  @entry.paste(symbols)
   @history.record(earlier, @entry, :single)
   @hold = none
 }

@@ -3,8 +3,11 @@
 
 import big { power }
 import ./amount { Amount }
-import ./meaning { digits_in, is_start_of_number, is_written_as, places_in, units_in }
+import ./meaning {
+  digits_in, is_start_of_number, is_written_as, places_in, units_in, without_bare_point,
+}
 import ./refusal { Refusal }
+import ./zeros { is_all_zeros, without_spare_zeros, without_zero_fraction }
 
 // `symbols` is plain text such as "-1234.5", or the start of some, such as "-" or "12.". The caret
 // and the anchor count symbols, and the ones between them are selected.
@@ -66,7 +69,9 @@ pub fn Entry.insert(edit self, inserted: Str) fails Refusal {
 
   // All that an insertion can push out is zeros, from the end of a fraction.
   claim if succeeds and @symbols.bytes != wanted {
-    @symbols.has('.') and wanted == @symbols.bytes + repeated_byte('0', wanted.size - @symbols.size)
+    @symbols.has('.')
+      and places_in(@symbols) == @places
+      and wanted == @symbols.bytes + repeated_byte('0', wanted.size - @symbols.size)
   }
 
   claim if fails { identical(self, old self) }
@@ -81,13 +86,43 @@ pub fn Entry.insert(edit self, inserted: Str) fails Refusal {
     // Zeros at the end of a fraction make way, or nobody could type the cents into "12.00".
     limit = point + 1 + @places
     if next.size > limit {
-      is_padding = @symbols.has('.') and caret <= limit and next.bytes[limit..].all(d => d == '0')
+      is_padding = @symbols.has('.') and caret <= limit and is_all_zeros(next.bytes[limit..])
       if not is_padding { fail :too_many_places }
       next.truncate(limit)
     }
   }
 
   (@symbols, @anchor, @caret) = (next, caret, caret)
+}
+
+// Inserts symbols, but not the zeros at their end that there are no places for. So "1.5000" fits
+// where "1.50" does, and so does "500" after "1.".
+pub fn Entry.paste(edit self, pasted: Str) fails Refusal {
+  require pasted.bytes.any(symbol => symbol.is_digit())
+
+  spec before = old self
+  spec spelled = before.head() + pasted.bytes + before.tail()
+
+  claim if before.has_room_for(pasted) { succeeds and @is_after_inserting(before, pasted) }
+  claim if succeeds { @symbols.starts_with("-") == spelled.starts_with("-") }
+  claim if succeeds and pasted.starts_with("-") { @symbols.starts_with("-") }
+  claim if succeeds { @has_number() and @has_number_after_pasting(before, pasted) }
+  claim if fails { identical(self, old self) }
+
+  (head, tail) = (@symbols[..@selection_start()], @symbols[@selection_end()..])
+  kept = if @places > 0 {
+    without_spare_zeros(head, pasted, @places)
+  } else {
+    without_zero_fraction(head, pasted, tail)
+  }
+
+  // allow(slow-guard): it's one more pass over text that has just been scanned.
+  @insert(kept)
+  prove if @places > 0 { @has_number_after_pasting(before, pasted) } by {
+    if @symbols.bytes != spelled {
+      meaning.spare_zeros_add_nothing(spelled, @symbols.find_or_end('.'), @places)
+    }
+  }
 }
 
 // Inserts a symbol, except that typing a point just before the point steps over it.
@@ -129,7 +164,7 @@ pub spec fn Entry.is_after_inserting(self, before: Entry, inserted: [u8]) -> Boo
 // The number is the one that those symbols spell along with the ones around them. With no places, a
 // bare point at their end is only punctuation.
 pub spec fn Entry.has_number_after_pasting(self, before: Entry, pasted: [u8]) -> Bool {
-  kept = if @places == 0 and pasted.last() == '.' { pasted[..pasted.size - 1] } else { pasted }
+  kept = if @places == 0 { without_bare_point(pasted) } else { pasted }
   is_written_as(@units(), @places, before.head() + kept + before.tail())
 }
 

@@ -35,6 +35,10 @@ pub spec fn is_written_as(units: Int, places: Int, text: [u8]) -> Bool {
   }
 }
 
+pub spec fn without_bare_point(text: [u8]) -> [u8] {
+  if text.last() == '.' { text[..text.size - 1] } else { text }
+}
+
 pub spec fn is_all_digits(text: [u8]) -> Bool {
   every byte in text { '0' <= byte <= '9' }
 }
@@ -69,6 +73,14 @@ pub proof fn leading_zeros_add_nothing(zeros: [u8], digits: [u8]) {
   } else if zeros.size > 0 {
     leading_zeros_add_nothing(zeros[..zeros.size - 1], digits)
   }
+}
+
+pub proof fn zeros_are_nothing(text: [u8]) {
+  require every byte in text { byte is not '1'..='9' }
+
+  claim units_in(text) == 0
+
+  leading_zeros_add_nothing(digits_in(text), [])
 }
 
 // A number that's cut after `kept` places, or just before its point, is the same if only zeros go.

@@ -1,12 +1,9 @@
 // Works out which number some pasted text means. It may have been written in any country.
 
-import big { power }
 import unicode
 import ./amount { Amount }
 import ./format { Format, is_group_space }
-import ./meaning {
-  counts_as_sign, is_start_of_number, minuses_in, places_in, pluses_in, signs_in, units_in,
-}
+import ./meaning { counts_as_sign, minuses_in, places_in, pluses_in, signs_in, units_in }
 import ./refusal { Refusal }
 import ./wrapping { unwrap, without_hints }
 
@@ -226,24 +223,6 @@ spec fn Numeral.could_be_own_thousands(self, format: Format) -> Bool {
 
 spec fn is_amount_in(amount: Amount, text: [u8]) -> Bool {
   amount.units.value() == units_in(text) and amount.places == places_in(text)
-}
-
-// Drops zeros that the field has no places for, so that "1.5000" fits where "1.50" does.
-pub fn without_spare_zeros(symbols: Str, places: Size) -> Text {
-  claim if is_start_of_number(symbols, places) { result == symbols }
-
-  // The number is never rounded.
-  claim if is_start_of_number(symbols, symbols.size) {
-    places_in(result) <= places_in(symbols)
-      and units_in(result) * power(10, places_in(symbols) - places_in(result)) == units_in(symbols)
-  }
-
-  (whole, rest) = symbols.cut('.')
-  fraction = rest else return symbols
-  if fraction.trim_end_chars("0").size > places { return symbols }
-  proof meaning.spare_zeros_add_nothing(symbols, whole.size, min(places, fraction.size))
-  if places == 0 and whole.bytes.any(symbol => symbol.is_digit()) { return whole }
-  "{whole}.{fraction.first_bytes(places)}"
 }
 
 fn scan(text: Str, format: Format) -> Numeral? {

@@ -154,6 +154,19 @@ fn Model.insert(edit self, keys: Str) fails Refusal {
   @place(before.size)
 }
 
+// Zeros at the end that fall beyond the places are dropped, if that leaves the same number.
+fn Model.insert_pasted(edit self, pasted: Str) fails Refusal {
+  (head, tail) = (@plain[..min(@anchor, @caret)], @plain[max(@anchor, @caret)..])
+  var keys: Text = pasted
+  while keys.ends_with("0") and places_in(head + keys) > @setup.places { _ = keys.pop() }
+  if @setup.places == 0 and keys.ends_with(".") { _ = keys.pop() }
+  if digits(head + keys + tail).is_empty() { keys.add("0") }
+  is_same = number_in(head + keys + tail) == number_in(head + pasted + tail)
+  @insert(if is_same or pasted.ends_with(".") { keys } else { pasted })
+}
+
+fn number_in(plain: Str) -> Amount? { Amount.read(plain)?.without_trailing_zeros() }
+
 fn Model.keeps_a_digit(self) -> Bool {
   not digits(@plain[..min(@anchor, @caret)] + @plain[max(@anchor, @caret)..]).is_empty()
 }
@@ -182,7 +195,7 @@ fn Model.paste(edit self, sign: Str, text: Str) fails Refusal {
   }
 
   if is_second_sign { fail :misplaced_minus }
-  @insert(keys)
+  @insert_pasted(keys)
 }
 
 fn Model.neighbor(self, motion: Motion) -> Int {
@@ -315,7 +328,7 @@ fn Model.perform(edit self, event: Event) fails Refusal {
     } else {
       @insert(".")
     }
-    :paste_digits(number) => @insert("{number}")
+    :paste_digits(number) => @insert_pasted("{number}")
     :paste(is_negative, numeral) => @paste(sign_of(is_negative), numeral.unsigned())
     :paste_with_plus(numeral) => @paste("+", numeral.unsigned())
     :paste_in_brackets(numeral) => @paste("-", numeral.unsigned())
@@ -327,12 +340,7 @@ fn Model.perform(edit self, event: Event) fails Refusal {
 
       @paste("", ".{number}")
     }
-    :paste_amount(units, places) => {
-      text = plain_text(Integer.from_int(units), places)
-      spare = Int(10).pow(max(places - @setup.places, 0))
-      shortened = plain_text(Integer.from_int(units / spare), min(places, @setup.places))
-      @insert(if units % spare == 0 { shortened } else { text })
-    }
+    :paste_amount(units, places) => @insert_pasted(plain_text(Integer.from_int(units), places))
     :set_value(units, places) => {
       scaled = Int(units) * Int(10).pow(@setup.places)
       if scaled % Int(10).pow(places) != 0 { fail :too_many_places }

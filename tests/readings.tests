@@ -42,11 +42,11 @@ fn readings(text: Str, format: Format) -> List<Text> {
   found
 }
 
-// Returns the plain text that a paste puts in. `sign` is "" or "-".
+// Returns the plain text that a paste stands for. `sign` is "" or "-".
 pub fn model_paste(sign: Str, unsigned: Str, format: Format, places: Size) -> Text fails Refusal {
   text = with_plain_spaces(unsigned).trim()
   found = readings(text, format)
-  var taken = found.first() else fail :not_a_number
+  taken = found.first() else fail :not_a_number
   if found.size > 1 {
     is_settled = text == own_spelling(taken, format) and amount(found[1]).places > places
     if not is_settled {
@@ -68,14 +68,10 @@ pub fn model_paste(sign: Str, unsigned: Str, format: Format, places: Size) -> Te
     _ = model_paste(sign, Text.from_chars(chars[..chars.size - 1]), format, places)
   }
 
-  var shortest = copy taken
-  while amount("0" + shortest).places > places and shortest.ends_with("0") { _ = shortest.pop() }
-  if amount("0" + shortest).places <= places { taken = shortest }
-  if places == 0 and taken != "." { taken = taken.trim_suffix(".") }
   sign + taken
 }
 
-// Returns what a paste puts in beside other digits, where it may be a piece of a longer number.
+// Returns what a paste stands for beside other digits, where it may be a piece of a longer number.
 pub fn model_piece(sign: Str, unsigned: Str, format: Format, places: Size) -> Text fails Refusal {
   text = with_plain_spaces(unsigned).trim()
   found = readings(text, format)
@@ -101,11 +97,9 @@ fn actual(text: Str, format: Format, places: Size) -> Outcome {
 fn expected(sign: Str, unsigned: Str, format: Format, places: Size) -> Outcome {
   plain = model_paste(sign, unsigned, format, places) catch refusal { return :refused(refusal) }
   (whole, fraction) = plain.cut('.')
-  if fraction is some(part) and (places == 0 or part.size > places) {
-    return :refused(:too_many_places)
-  }
-
-  :taken(amount("{whole}.{(fraction else "").pad_end(places, '0')}"))
+  needed = (fraction else "").trim_end_chars("0")
+  if needed.size > places { return :refused(:too_many_places) }
+  :taken(amount("{sign}0{whole.trim_prefix("-")}.{needed.pad_end(places, '0')}"))
 }
 
 // A dot that touches the prefix may be the prefix's own, unless that already ends in one.
