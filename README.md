@@ -134,6 +134,15 @@ No rule can know what every writer meant. These pastes are taken, though a perso
 | Is a list that looks like one grouped number | `100 200`, `100,200,300` | 100200, 100200300 | Several numbers |
 | Has the field's own affixes, and they look like a sign | `5-` where the suffix is `-`, or `(5)` where the affixes are `(` and `)` | 5 | -5 |
 
+## Limits
+
+No rule can settle these.
+
+- `Fr. –.50` is taken as -0.50 where the prefix is `Fr. `, though it may be a price under one franc.
+- Digits run on after a refused separator, so typing `12.50` gives 1250 where dots group or there are no places. A program should show the refusal.
+- A typed comma is the point wherever commas don't group, so where apostrophes group and there are three places, typing `1,234` gives 1.234.
+- Text that's cut from inside the prefix, such as `.500` from `Rs.500`, can come back as another number. The selection that `view()` returns never starts there.
+
 ## What's proved
 
 These hold for every call that returns. The *entry* is the number as plain text, with no group separators or affixes.
@@ -190,7 +199,7 @@ These are proved of a paste that has already been split into its sign, digits an
 - Which readings any other paste has, and so which are refused as ambiguous. Apart from what's said above of `1000,000` and of prices, that goes for the two readings that are shown too, and their signs. Pastes are compared with a model that writes their digits in each notation, on a grid of short texts with one or two marks and on generated longer ones.
 - That brackets or a minus after the number get the answer that a leading minus would, that `100,-` and the like ask and offer the right price, and that a plus after the number or a bracket without its partner is refused.
 - That a dash in another cell or on another line is never taken for the sign.
-- That a paste isn't misread for a missing group separator, punctuation after it, a dot after its currency or a hidden character, and that a part of the field's text that's cut and pasted back is refused or gives the same number.
+- That a paste isn't misread for a missing group separator, punctuation after it, a dot after its currency or a hidden character, and that a part of the field's text that's cut outside its affixes and pasted back is refused or gives the same number.
 - That the view shows the entry's minus and decimal separator at all, where they and the group separators and affixes are written, and which side of the sign or the decimal separator a click lands on.
 - Other keys, such as another script's digits and points, which refusal is given, when zeros make way for a digit, and that a paste isn't refused just for its spare zeros.
 - How a finished number is tidied, and where the caret goes after a commit or a step.
