@@ -36,3 +36,12 @@ test "twenty thousand digits keep a ledger's sign, and as many signs are refused
   field.paste(each("({digits})", "{digits}-"))
   expect field.view().text == "-{digits}"
 }
+
+test "twenty thousand spare zeros are dropped, and as many spaces don't hide a break" {
+  var field = Field.new()
+  (zeros, spaces) = ("0".repeat(20_000), " ".repeat(20_000))
+  expect field.paste(each("-\t{spaces}5", "5\t{spaces}-")) fails :not_a_number
+  field.paste("12.")
+  field.paste("5{zeros}")
+  expect field.view().text == "12.50"
+}
