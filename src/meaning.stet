@@ -79,8 +79,6 @@ pub proof fn zeros_are_nothing(text: [u8]) {
   require every byte in text { byte is not '1'..='9' }
 
   claim units_in(text) == 0
-
-  leading_zeros_add_nothing(digits_in(text), [])
 }
 
 // A number that's cut after `kept` places, or just before its point, is the same if only zeros go.

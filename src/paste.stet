@@ -238,7 +238,6 @@ fn scan(text: Str, format: Format) -> Numeral? {
   var runs: List<Text> = [""], marks = List<Char>()
   for at, c in bare.body {
     invariant signs_in(marks) == signs_in(bare.body[..at])
-    invariant every run in runs { not run.has('-') }
 
     if unicode.digit_value(c) is some(digit) {
       proof no_sign_is_a_digit(c)

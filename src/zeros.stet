@@ -51,7 +51,6 @@ pub fn without_zero_fraction(head: Str, pasted: Str, tail: Str) -> Text {
     units_in(spelled) == 0 and units_in(head.bytes + kept.bytes + tail.bytes) == 0
   } by {
     meaning.zeros_are_nothing(spelled)
-    meaning.zeros_are_nothing(head.bytes + kept.bytes + tail.bytes)
   }
 
   prove if tail.is_empty() {
