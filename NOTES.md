@@ -1,8 +1,5 @@
 # Notes
 
-## Open questions
-- **With no places, should `5.0` go in before other digits?** At `1|2` the digits spell 15.02, and dropping the zero would leave 152. So by rule 15 it's refused, like `.00`. It could be read as a plain 5 instead, as `5.` is.
-
 ## Rules that must always hold
 1. When separators move, the same digits stay before my caret.
 2. The number that the program gets is exactly the one that I see. Nothing is rounded.
