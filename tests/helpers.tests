@@ -1,4 +1,4 @@
-import numberfield { Amount, Field, Format, Options }
+import numberfield { Amount, Field, Format, Options, Refusal, View }
 
 pub const dollars = Format { prefix: "$" }
 pub const german = Format { decimal_separator: ',', group_separator: '.', suffix: " €" }
@@ -21,10 +21,41 @@ pub type FormatIndex = Int where 0 <= it <= 6
 
 pub fn amount(text: Str) -> Amount { Amount.read(text) else panic("that's plain text") }
 
+pub fn empty(format: Format = dollars, places: Size = 2) -> Field {
+  Field.new(Options { format, places })
+}
+
+// Returns a new field that has been given these keys. A | among them says where to leave the caret.
 pub fn typed(keys: Str, options: Options = Options {}) -> Field {
   var field = Field.new(options)
-  for key in keys.chars { field.type_key(key) }
+  for key in keys.replace("|", "").chars { field.type_key(key) }
+  for _ in 0..(keys.cut('|').1?.char_count() else 0) { field.move(:left) }
   field
+}
+
+// Returns a new field that has been given the keys of `into`, and then the paste.
+pub fn pasted(text: Str, format: Format = dollars, places: Size = 2, into: Str = "") -> Field {
+  var field = typed(into, Options { format, places })
+  field.paste(text)
+  field
+}
+
+// How a paste ends, as a value that can be compared.
+pub type Answer<T> = taken(T) | refused(Refusal)
+
+// Pastes into a copy of the field, so that one field can try many texts.
+pub fn answer(take field: Field, text: Str) -> Answer<View> {
+  field.paste(text) catch refusal { return :refused(refusal) }
+  :taken(field.view())
+}
+
+pub fn ambiguous(first: Str, second: Str) -> Refusal { :ambiguous(amount(first), amount(second)) }
+
+// The paste has to be refused with just these readings, and leave the field as it was.
+pub fn expect_to_ask(take field: Field, text: Str, first: Str, second: Str) {
+  before = field.view()
+  expect field.paste(text) fails refusal and refusal == ambiguous(first, second)
+  expect field.view() == before
 }
 
 pub fn at(time: Duration) -> MonotonicTime { MonotonicTime.distant_past() + 1h + time }
@@ -33,17 +64,11 @@ pub fn tick_regularly(edit field: Field, period: Duration, until: Duration) {
   for count in 1..=until / period { field.tick(at(period * count)) }
 }
 
-// Returns the field's text, with a | at the caret.
+// Returns the field's text, with [ ] around the selection, or else a | at the caret.
 pub fn shown(field: Field) -> Text {
   view = field.view()
-  "{view.text[..view.caret]}|{view.text[view.caret..]}"
-}
-
-// Returns the field's text, with [ ] around the selection, or else a | at the caret.
-pub fn marked(field: Field) -> Text {
-  view = field.view()
   (start, end) = (min(view.anchor, view.caret), max(view.anchor, view.caret))
-  if start == end { return shown(field) }
+  if start == end { return "{view.text[..start]}|{view.text[start..]}" }
   "{view.text[..start]}[{view.text[start..end]}]{view.text[end..]}"
 }
 

@@ -1,53 +1,47 @@
 // Pastes of negative amounts as spreadsheets and bank statements write them.
 
-import numberfield { Field, Format, Options, Refusal, View }
-import ./helpers { amount, dollars, formats, german, grouped, marked, odd_formats, shown, typed }
+import numberfield { Field, Format, Options, View }
+import ./helpers {
+  Answer, ambiguous, amount, answer, dollars, empty, expect_to_ask, formats, german, grouped,
+  odd_formats, pasted, shown, typed,
+}
 import ./readings { Numeral, model_paste }
 
 const kroner = Format { ..german, suffix: ",-" }
 
-fn price_or_debt(price: Str) -> Refusal { :ambiguous(amount(price), amount("-{price}")) }
-
-fn after_paste(text: Str, format: Format = dollars) -> Field {
-  var field = Field.new(Options { format })
-  field.paste(text)
-  field
-}
-
 test "brackets are a minus, with the prefix inside or outside them" {
-  field = after_paste(each("(1,234.50)", "($1,234.50)", "$ ( 1,234.50 )", " ( $ 1,234.50)\r\n"))
+  field = pasted(each("(1,234.50)", "($1,234.50)", "$ ( 1,234.50 )", " ( $ 1,234.50)\r\n"))
   expect shown(field) == "-$1,234.50|" and field.value() == amount("-1234.50")
-  expect shown(after_paste("(75)")) == "-$75|"
-  expect after_paste("(1.2345)") fails :too_many_places
+  expect shown(pasted("(75)")) == "-$75|"
+  expect pasted("(1.2345)") fails :too_many_places
 }
 
 test "the suffix may be inside or outside the brackets" {
-  expect shown(after_paste(each("(1.234,50 €)", "(1.234,50) €"), german)) == "-1.234,50| €"
+  expect shown(pasted(each("(1.234,50 €)", "(1.234,50) €"), german)) == "-1.234,50| €"
 }
 
 test "brackets with another sign are refused" {
-  expect after_paste(
+  expect pasted(
     each("(-5)", "-(5)", "(5)-", "(5-)", "(+5)", "+(5)", "((5))", "($(5))")
   ) fails :not_a_number
 }
 
 test "brackets that aren't a pair around the number are refused" {
-  expect after_paste(
+  expect pasted(
     each("(5", "5)", ")5(", "()", "($)", "(.)", "(5)0", "($)5", "[5]")
   ) fails :not_a_number
 }
 
 test "an affix can't be both inside and outside the brackets" {
-  expect after_paste("$($5)") fails :not_a_number
-  expect after_paste("(5 €) €", german) fails :not_a_number
+  expect pasted("$($5)") fails :not_a_number
+  expect pasted("(5 €) €", german) fails :not_a_number
 }
 
 test "brackets in the field's own affixes aren't a sign" {
   net = Format { prefix: "(US) ", suffix: " (net)" }
-  expect after_paste("(US) 5 (net)", net).value() == amount("5.00")
-  expect after_paste(each("(5)", "(US) (5) (net)", "((US) 5 (net))"), net).value()
-    == amount("-5.00")
-  expect after_paste("(5)", Format { prefix: "(", suffix: ")" }).value() == amount("5.00")
+  expect pasted("(US) 5 (net)", net).value() == amount("5.00")
+  expect pasted(each("(5)", "(US) (5) (net)", "((US) 5 (net))"), net).value() == amount("-5.00")
+  expect pasted("(5)", Format { prefix: "(", suffix: ")" }).value() == amount("5.00")
 }
 
 test "a paste in brackets is clamped only by a commit, and each can be undone" {
@@ -55,10 +49,10 @@ test "a paste in brackets is clamped only by a commit, and each can be undone" {
   field.set_value(amount("20"))
   field.select_all()
   field.paste("(45.10)")
-  expect marked(field) == "-$45.10|"
+  expect shown(field) == "-$45.10|"
   expect field.commit() == :clamped(amount("0.00"), amount("-45.10"))
-  expect marked(field) == "$0.00|"
-  for expected in ["-$45.10|", "$[20.00]"] { expect field.undo() and marked(field) == expected }
+  expect shown(field) == "$0.00|"
+  for expected in ["-$45.10|", "$[20.00]"] { expect field.undo() and shown(field) == expected }
 }
 
 test "brackets can only be pasted at the start, and can't be typed" {
@@ -71,49 +65,47 @@ test "brackets can only be pasted at the start, and can't be typed" {
 }
 
 test "any kind of minus may come after the number" {
-  field = after_paste(each("1,234.50-", "$1,234.50 -", "1,234.50\u{a0}-\r\n"))
+  field = pasted(each("1,234.50-", "$1,234.50 -", "1,234.50\u{a0}-\r\n"))
   expect shown(field) == "-$1,234.50|" and field.value() == amount("-1234.50")
-  for minus in "-\u{2212}\u{2013}\u{ff0d}".chars {
-    expect shown(after_paste("75{minus}")) == "-$75|"
-  }
+  for minus in "-\u{2212}\u{2013}\u{ff0d}".chars { expect shown(pasted("75{minus}")) == "-$75|" }
 }
 
 test "the minus may come before or after the suffix" {
-  expect shown(after_paste(each("1.234,50- €", "1.234,50 €-"), german)) == "-1.234,50| €"
-  expect after_paste("5 €- €", german) fails :not_a_number
+  expect shown(pasted(each("1.234,50- €", "1.234,50 €-"), german)) == "-1.234,50| €"
+  expect pasted("5 €- €", german) fails :not_a_number
 }
 
 test "a second sign, a plus after the number and a minus inside it are refused" {
-  expect after_paste(
+  expect pasted(
     each("-5-", "+5-", "$-5-", "5--", "5- -", "5+", "5-6", "$-", "5-$")
   ) fails :not_a_number
 }
 
 test "a dash in the next cell or on the next line isn't the number's sign" {
-  expect after_paste("5{each("\t", " \t ", "\n", "\r\n", "\u{2028}")}-") fails :not_a_number
-  expect after_paste(each("5 €\t-", "5\t- €"), german) fails :not_a_number
+  expect pasted("5{each("\t", " \t ", "\n", "\r\n", "\u{2028}")}-") fails :not_a_number
+  expect pasted(each("5 €\t-", "5\t- €"), german) fails :not_a_number
 }
 
 test "a dash in the cell before or on the line before isn't the number's sign" {
-  expect after_paste(
+  expect pasted(
     each("-\t1,234.50", " $-   \t 1,234.50 ", "-\r\n1,234.50\r\n", "-\t$5", "-$\t5")
   ) fails :not_a_number
-  expect after_paste("-\t1.234,50 €", german) fails :not_a_number
+  expect pasted("-\t1.234,50 €", german) fails :not_a_number
 }
 
 test "a dash in the next cell isn't the number's sign, even after the suffix" {
-  expect after_paste(each("1.234,50\t € -   ", "1.234,50\r\n€ -\r\n"), german) fails :not_a_number
+  expect pasted(each("1.234,50\t € -   ", "1.234,50\r\n€ -\r\n"), german) fails :not_a_number
 }
 
 test "a minus in the number's own cell is its sign" {
-  expect shown(after_paste(each("\t-5\r\n", "$\t-5", "$-   5"))) == "-$5|"
-  expect shown(after_paste(each("1.234,50 €-\r\n", "1.234,50-\t€"), german)) == "-1.234,50| €"
+  expect shown(pasted(each("\t-5\r\n", "$\t-5", "$-   5"))) == "-$5|"
+  expect shown(pasted(each("1.234,50 €-\r\n", "1.234,50-\t€"), german)) == "-1.234,50| €"
 }
 
 test "a dash in the field's own suffix isn't a sign" {
-  expect shown(after_paste("5,-", kroner)) == "5|,-"
-  expect shown(after_paste(each("-5,-", "5-", "5-,-", "(5,-)", "(5),-"), kroner)) == "-5|,-"
-  expect after_paste("5-", Format { suffix: "-" }).value() == amount("5.00")
+  expect shown(pasted("5,-", kroner)) == "5|,-"
+  expect shown(pasted(each("-5,-", "5-", "5-,-", "(5,-)", "(5),-"), kroner)) == "-5|,-"
+  expect pasted("5-", Format { suffix: "-" }).value() == amount("5.00")
 }
 
 test "a minus after the number can only be pasted at the start, and can't be typed" {
@@ -132,29 +124,25 @@ test "a dash in place of the cents gives both the price and the negative amount"
     ("1.234,- €", german, "1234"),
   )
 
-  var field = Field.new(Options { format })
-  expect field.paste(text) fails refusal and refusal == price_or_debt(price)
+  expect_to_ask(empty(format), text, price, "-{price}")
 }
 
 test "a mark just before a dash for the cents is the point, and never punctuation" {
   (text, format) = each(("1.234,-", dollars), ("1,234.-", german))
-  var field = Field.new(Options { format })
-  expect field.paste(text) fails refusal and refusal == price_or_debt("1234")
+  var field = empty(format)
+  expect field.paste(text) fails refusal and refusal == ambiguous("1234", "-1234")
   field.paste_amount(amount("1234"))
   expect shown(field) == if format == dollars { "$1,234|" } else { "1.234| €" }
 }
 
 test "with no dash after it, a mark at the end may still be punctuation" {
-  var field = Field.new(Options { format: dollars })
-  both = Refusal.ambiguous(amount("-1234"), amount("-1.234"))
-  expect field.paste("-1.234,") fails refusal and refusal == both
-  expect field.paste(each("100,--", "(5]")) fails :not_a_number
+  expect_to_ask(empty(), "-1.234,", "-1234", "-1.234")
+  expect pasted(each("100,--", "(5]")) fails :not_a_number
 }
 
 test "a minus after a suffix that ends in a dash gives both the price and the negative amount" {
-  var field = Field.new(Options { format: kroner, places: 0 })
-  expect field.paste(each("1250,--", "1250,- -")) fails refusal and refusal == price_or_debt("1250")
-  expect field.paste("1,250,--") fails :not_a_number
+  expect_to_ask(empty(kroner, 0), each("1250,--", "1250,- -"), "1250", "-1250")
+  expect pasted("1,250,--", kroner, 0) fails :not_a_number
 }
 
 test "no other sign beside a suffix that ends in a dash is in doubt" {
@@ -165,9 +153,7 @@ test "no other sign beside a suffix that ends in a dash is in doubt" {
     ("(1250,-)", "-1.250|,-"),
   )
 
-  var field = Field.new(Options { format: kroner, places: 0 })
-  field.paste(text)
-  expect shown(field) == expected
+  expect shown(pasted(text, kroner, 0)) == expected
 }
 
 test "beside other digits, a dash in place of the cents has no readings" {
@@ -177,21 +163,19 @@ test "beside other digits, a dash in place of the cents has no readings" {
 }
 
 test "no other sign near a point is in doubt" {
-  expect shown(after_paste(each("(100,)", "(100, €)", "100, €-"), german)) == "-100,| €"
-  expect shown(after_paste("100,0-", german)) == "-100,0| €"
-  expect shown(after_paste("100 kr.-", Format { suffix: " kr." })) == "-100| kr."
+  expect shown(pasted(each("(100,)", "(100, €)", "100, €-"), german)) == "-100,| €"
+  expect shown(pasted("100,0-", german)) == "-100,0| €"
+  expect shown(pasted("100 kr.-", Format { suffix: " kr." })) == "-100| kr."
 }
 
 test "a dot right after the prefix is in doubt whichever way the sign is written" {
-  var field = Field.new(Options { format: dollars })
-  both = Refusal.ambiguous(amount("-50"), amount("-0.50"))
-  expect field.paste(each("($.50)", "( $.50 )", "$.50-")) fails refusal and refusal == both
-  expect shown(after_paste("$(.50)")) == "-$.50|"
+  expect_to_ask(empty(), each("($.50)", "( $.50 )", "$.50-"), "-50", "-0.50")
+  expect shown(pasted("$(.50)")) == "-$.50|"
 }
 
 // A field that was loaded with -5, and dragged over from before the prefix to the end.
 fn with_minus_unselected() -> Field {
-  var field = Field.new(Options { format: dollars })
+  var field = empty()
   field.set_value(amount("-5"))
   field.select(1, field.view().text.size)
   field
@@ -200,27 +184,20 @@ fn with_minus_unselected() -> Field {
 test "where the entry's minus would stay, a paste with a sign of its own is refused" {
   var field = with_minus_unselected()
   expect field.paste(each("+7", "+1.500", "-1.500", "(7)", "100,-")) fails :misplaced_minus
-  expect marked(field) == "-$[5.00]"
+  expect shown(field) == "-$[5.00]"
   field.paste("7")
-  expect marked(field) == "-$7|"
+  expect shown(field) == "-$7|"
   field.select_all()
   field.paste("+7")
-  expect marked(field) == "$7|"
+  expect shown(field) == "$7|"
 }
 
 test "a paste with no sign still asks after the entry's minus, and other text is still no number" {
   var field = with_minus_unselected()
   expect field.paste(each("+5-", "+1,23,4")) fails :not_a_number
-  expect field.paste("1.500") fails :ambiguous(whole, _) and whole == amount("1500")
+  expect field.paste("1.500") fails refusal and refusal == ambiguous("1500", "1.500")
   field.paste_amount(amount("1500"))
-  expect marked(field) == "-$1,500|"
-}
-
-type Answer = taken(View) | refused(Refusal)
-
-fn answer(take field: Field, text: Str) -> Answer {
-  field.paste(text) catch refusal { return :refused(refusal) }
-  :taken(field.view())
+  expect shown(field) == "-$1,500|"
 }
 
 // Writes a number in each of a ledger's ways, and compares the answers with a leading minus's.
@@ -229,7 +206,7 @@ fn expect_as_with_minus(field: Field, number: Str, format: Format) {
     minus_first = answer(field, "-{prefix}{number}{suffix}")
     prefix_first = answer(field, "{prefix}-{number}{suffix}")
     for gap in ["", " \u{a0}"] {
-      var cases: List<(Text, Answer)> = [
+      var cases: List<(Text, Answer<View>)> = [
         ("({gap}{prefix}{number}{suffix}{gap})", minus_first),
         ("({gap}{prefix}{number}{gap}){gap}{suffix}", minus_first),
         ("{prefix}{gap}({gap}{number}{suffix}{gap})", prefix_first),
@@ -255,9 +232,7 @@ const all_formats: List<Format> = formats + odd_formats + [both_affixes]
 
 // The entry is empty, or has digits that stay after the caret or before it.
 fn fields_to_paste_into(options: Options) -> List<Field> {
-  var at_start = typed("12", options)
-  at_start.move(:start)
-  [Field.new(options), at_start, typed("12", options)]
+  [typed("", options), typed("|12", options), typed("12|", options)]
 }
 
 test "a doubtful number gets the answer that it would with a leading minus" {
@@ -286,13 +261,13 @@ test "of all the ways to put signs around a number and its affixes, only those w
   // These are written with a _ for the prefix, the number and the suffix.
   positive = ["___", "+___", "_+__"]
   negative = ["-___", "_-__", "__-_", "___-", "(___)", "(__)_", "_(__)", "_(_)_"]
-  field = Field.new(Options { format })
+  field = empty(format)
   for a in pieces {
     for b in pieces {
       for c in pieces {
         for d in pieces {
           (text, shape) = ("{a}{format.prefix}{b}5{c}{format.suffix}{d}", "{a}_{b}_{c}_{d}")
-          var expected = Answer.refused(:not_a_number)
+          var expected: Answer<View> = :refused(:not_a_number)
           if positive.has(shape) { expected = :taken(typed("5", Options { format }).view()) }
           if negative.has(shape) { expected = :taken(typed("-5", Options { format }).view()) }
           expect (text, answer(field, text)) == (text, expected)
@@ -320,13 +295,13 @@ fn layouts(format: Format) -> List<List<Text>> {
 
 test "a break parts a minus from its digits, and anywhere else it's just a space" {
   format = each(all_formats + [kroner])
-  field = Field.new(Options { format })
+  field = empty(format)
   for parts in layouts(format) {
     [minus, digit] = ["−", "5"].filter_map(part => parts.find(part)) else panic("both are there")
     for at in 0..=parts.size {
       (before, after) = (parts[..at].join(""), parts[at..].join(""))
       is_parted = min(minus, digit) < at <= max(minus, digit)
-      expected: Answer = if is_parted {
+      expected: Answer<View> = if is_parted {
         :refused(:not_a_number)
       } else {
         answer(field, "{before} {after}")
@@ -353,21 +328,21 @@ test "an amount that's pasted with the cells around it is never taken as negativ
   gap = ["\t", "\n", "\r\n"][choices.3 % 3]
   for number in [numeral.unsigned(), prefix + numeral.unsigned() + suffix] {
     text = "{left}{gap}{number}{gap}{right}"
-    :taken(view) = answer(Field.new(Options { format, places: 5 }), text) else continue
+    :taken(view) = answer(empty(format, 5), text) else continue
     expect (text, view.value?.units.sign() == -1) == (text, false)
   }
 }
 
 test "a price with a dash for its cents is offered as that price, in any notation and field" {
   (format, places) = (each(all_formats), each(0, 2, 3))
-  field = Field.new(Options { format, places })
+  field = empty(format, places)
   for size in 1..=7 {
     price = "1234567".first_bytes(size)
     for separator in ".,' ".chars {
       for point in ".,٫".char_list().filter(c => c != separator) {
         for sizes in [[3, 3], [3, 2], [9, 9]] {
           text = "{format.prefix}{grouped(price, separator, sizes)}{point}–{format.suffix}"
-          expect (text, answer(field, text)) == (text, :refused(price_or_debt(price)))
+          expect (text, answer(field, text)) == (text, :refused(ambiguous(price, "-{price}")))
         }
       }
     }

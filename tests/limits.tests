@@ -1,12 +1,10 @@
 // The limits that README.md lists. They aren't wanted, but it has to go on describing them truly.
 
-import numberfield { Field, Format, Options, Refusal }
-import ./helpers { amount, german, indian, shown, swiss, typed }
+import numberfield { Format, Options, Refusal }
+import ./helpers { amount, german, indian, pasted, shown, swiss, typed }
 
 test "a dash in place of the francs is taken for a minus" {
-  var field = Field.new(Options { format: Format { prefix: "Fr. " } })
-  field.paste("Fr. –.50")
-  expect field.value() == amount("-0.50")
+  expect pasted("Fr. –.50", Format { prefix: "Fr. " }).value() == amount("-0.50")
 }
 
 test "digits run on after a refused separator" {

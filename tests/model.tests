@@ -4,7 +4,7 @@ import big { Integer }
 import numberfield {
   Amount, Commit, Direction, Field, Format, Motion, Options, Refusal, Speed, View,
 }
-import ./helpers { FormatIndex, amount, at, formats, grouped, odd_formats }
+import ./helpers { FormatIndex, at, expect_to_ask, formats, grouped, odd_formats }
 import ./readings { Numeral, doubt_after_prefix, model_paste, model_piece }
 
 type Digit = Int where 0 <= it <= 9
@@ -551,8 +551,7 @@ test "with any accepted affixes and separators, the field's text pastes back as 
         field.select_all()
         if prefix == "x" and decimal_separator == '.' and keys.trim_prefix("-") == ".5" {
           // Like "Rs.5", "x.5" has two readings.
-          both = Refusal.ambiguous(amount(keys.replace(".", "")), amount(keys))
-          expect field.paste(view.text) fails refusal and refusal == both
+          expect_to_ask(field, view.text, keys.replace(".", ""), keys)
           continue
         }
 

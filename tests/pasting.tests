@@ -2,28 +2,8 @@ import big { Integer }
 import numberfield { Amount, Field, Format, Options, Refusal }
 import unicode
 import ./helpers {
-  FormatIndex, amount, chinese, dollars, formats, french, german, grouped, odd_formats, shown,
-  typed, ungrouped,
-}
-
-fn pasted(text: Str, format: Format = dollars, places: Size = 2) -> Amount? {
-  var field = Field.new(Options { format, places })
-  field.paste(text)
-  field.value()
-}
-
-fn shown_after(text: Str, format: Format = dollars) -> Text {
-  var field = Field.new(Options { format })
-  field.paste(text)
-  shown(field)
-}
-
-// Pastes into an empty field, which has to refuse with just these readings and stay as it was.
-fn expect_to_ask(text: Str, whole: Str, fraction: Str, format: Format = dollars, places: Size = 2) {
-  var field = Field.new(Options { format, places })
-  both = Refusal.ambiguous(amount(whole), amount(fraction))
-  expect field.paste(text) fails refusal and refusal == both
-  expect shown(field) == "|"
+  FormatIndex, ambiguous, amount, chinese, dollars, empty, expect_to_ask, formats, french, german,
+  grouped, odd_formats, pasted, shown, typed, ungrouped,
 }
 
 fn paste_and_pick_whole(edit field: Field, text: Str) {
@@ -32,23 +12,23 @@ fn paste_and_pick_whole(edit field: Field, text: Str) {
 
 test "a paste with one reading is taken, in any format" {
   text = each("1234.5", "1,234.50", "1.234,5", "1 234,50", "1\u{a0}234.5", "1'234.50", "١٬٢٣٤٫٥")
-  expect pasted(text, each(formats)) == amount("1234.50")
+  expect pasted(text, each(formats)).value() == amount("1234.50")
 }
 
 test "a mark that can only be one thing isn't ambiguous" {
-  expect pasted(each("1.234.567", "12,34,567"), each(formats)) == amount("1234567.00")
-  expect pasted(each("0,125", "0.125"), each(formats), 3) == amount("0.125")
+  expect pasted(each("1.234.567", "12,34,567"), each(formats)).value() == amount("1234567.00")
+  expect pasted(each("0,125", "0.125"), each(formats), 3).value() == amount("0.125")
 }
 
 test "signs, the field's affixes and blank edges are understood" {
-  expect pasted(each("-$5", "$-5", " − $ 5\r\n", "\u{200e}-5.")) == amount("-5.00")
-  expect pasted(each("+5€", "5\u{a0}€"), german) == amount("5.00")
+  expect pasted(each("-$5", "$-5", " − $ 5\r\n", "\u{200e}-5.")).value() == amount("-5.00")
+  expect pasted(each("+5€", "5\u{a0}€"), german).value() == amount("5.00")
 }
 
 test "every kind of minus and of group space is understood" {
   minus = each('-', '\u{2212}', '\u{2013}', '\u{ff0d}')
   space = each(' ', '\u{a0}', '\u{2007}', '\u{2009}', '\u{202f}')
-  expect pasted("{minus}1{space}234") == amount("-1234.00")
+  expect pasted("{minus}1{space}234").value() == amount("-1234.00")
 }
 
 test "a paste with two readings is refused with both" {
@@ -60,28 +40,23 @@ test "a paste with two readings is refused with both" {
     ("1.234", french, 0),
   )
 
-  _ = pasted(text, format, places) catch Refusal(refusal) {
-    expect refusal == :ambiguous(amount("1234"), amount("1.234"))
-    expect "{refusal}" == "that could be 1234 or 1.234"
-    return
-  }
-
-  expect false
+  expect_to_ask(empty(format, places), text, "1234", "1.234")
+  expect "{ambiguous("1234", "1.234")}" == "that could be 1234 or 1.234"
 }
 
 test "the field's own grouping wins only over a fraction that it has no places for" {
-  expect pasted("1,500") == amount("1500.00")
-  expect pasted("1.500", german) == amount("1500.00")
+  expect pasted("1,500").value() == amount("1500.00")
+  expect pasted("1.500", german).value() == amount("1500.00")
   expect pasted("1.500") fails :ambiguous(_, _)
   expect pasted("1,2345", chinese, 4) fails :ambiguous(_, _)
 }
 
 test "a number that's missing a group separator isn't taken for a fraction" {
-  expect_to_ask("1000,000", "1000000", "1000.000", places: each(0, 2, 3))
-  expect_to_ask("-2500,500", "-2500500", "-2500.500")
-  expect_to_ask("1234,567", "1234567", "1234.567")
-  expect_to_ask("1,5000", "15000", "1.5000")
-  expect_to_ask("1500.000 €", "1500000", "1500.000", german)
+  expect_to_ask(empty(places: each(0, 2, 3)), "1000,000", "1000000", "1000.000")
+  expect_to_ask(empty(), "-2500,500", "-2500500", "-2500.500")
+  expect_to_ask(empty(), "1234,567", "1234567", "1234.567")
+  expect_to_ask(empty(), "1,5000", "15000", "1.5000")
+  expect_to_ask(empty(german), "1500.000 €", "1500000", "1500.000")
 }
 
 test "a paste that's short of that doubt is taken, though its writer may have meant another number" {
@@ -93,19 +68,19 @@ test "a paste that's short of that doubt is taken, though its writer may have me
     ("1 000,000", "$1,000.00|"),
   )
 
-  expect shown_after(text) == taken
-  expect shown_after("1500,000", german) == "1.500,00| €"
+  expect shown(pasted(text)) == taken
+  expect shown(pasted("1500,000", german)) == "1.500,00| €"
 }
 
 test "the README's other examples of pastes that don't ask are taken as it says" {
-  expect pasted("1500,000", french) == amount("1500.00")
-  expect pasted("$-.50") == amount("-0.50")
-  expect pasted("100 200") == amount("100200.00")
-  expect pasted("100,200,300") == amount("100200300.00")
+  expect pasted("1500,000", french).value() == amount("1500.00")
+  expect pasted("$-.50").value() == amount("-0.50")
+  expect pasted("100 200").value() == amount("100200.00")
+  expect pasted("100,200,300").value() == amount("100200300.00")
 }
 
 test "the million that a paste may have meant can be picked" {
-  var field = Field.new(Options { format: dollars })
+  var field = empty()
   paste_and_pick_whole(edit field, "1000,000")
   expect shown(field) == "$1,000,000|"
 }
@@ -120,32 +95,32 @@ test "a comma or a full stop after a paste doesn't settle a doubt" {
   expect pasted("1.234,", dollars, 3) fails :ambiguous(_, _)
   expect pasted("12.500,") fails :ambiguous(_, _)
   expect pasted("1,234.", german, 3) fails :ambiguous(_, _)
-  expect pasted("1,234.") == amount("1234.00")
+  expect pasted("1,234.").value() == amount("1234.00")
 }
 
 test "a dot right after an abbreviated prefix may be the abbreviation's" {
   (prefix, text) = each(("Rs ", "Rs.500"), ("Rs", "Rs.500"), ("रु ", "रु.500"), ("S/ ", "S/.500"))
   expect pasted(text, Format { prefix }) fails :ambiguous(_, _)
-  expect pasted("Rs .50", Format { prefix: "Rs " }) == amount("0.50")
-  expect pasted("Rs..50", Format { prefix: "Rs." }) == amount("0.50")
+  expect pasted("Rs .50", Format { prefix: "Rs " }).value() == amount("0.50")
+  expect pasted("Rs..50", Format { prefix: "Rs." }).value() == amount("0.50")
 }
 
 test "a dot right after a currency's sign is in doubt too" {
   rupees = Format { prefix: "₹", group_sizes: [3, 2] }
-  expect_to_ask("₹.500", "500", "0.500", rupees)
-  expect_to_ask("-₹.50", "-50", "-0.50", rupees)
-  expect_to_ask("$.50", "50", "0.50")
+  expect_to_ask(empty(rupees), "₹.500", "500", "0.500")
+  expect_to_ask(empty(rupees), "-₹.50", "-50", "-0.50")
+  expect_to_ask(empty(), "$.50", "50", "0.50")
 
-  var field = Field.new(Options { format: rupees })
+  var field = empty(rupees)
   paste_and_pick_whole(edit field, "₹.500")
   expect shown(field) == "₹500|"
 }
 
 test "no other dot near a prefix is in doubt" {
-  expect shown_after(each(".50", "$ .50")) == "$.50|"
-  expect shown_after("$0.50") == "$0.50|"
-  expect pasted("Rs.500", Format { prefix: "Rs." }) == amount("500.00")
-  expect pasted(".50", Format { prefix: each("", " ", "\u{200e}") }) == amount("0.50")
+  expect shown(pasted(each(".50", "$ .50"))) == "$.50|"
+  expect shown(pasted("$0.50")) == "$0.50|"
+  expect pasted("Rs.500", Format { prefix: "Rs." }).value() == amount("500.00")
+  expect pasted(".50", Format { prefix: each("", " ", "\u{200e}") }).value() == amount("0.50")
 }
 
 test "the range neither settles a doubt nor blocks a paste" {
@@ -209,49 +184,40 @@ test "a hidden character that may change the number isn't dropped" {
 }
 
 test "a paste loses spare zeros, but is never rounded" {
-  expect pasted("1.5000") == amount("1.50")
-  expect pasted("12.00", dollars, 0) == amount("12")
+  expect pasted("1.5000").value() == amount("1.50")
+  expect pasted("12.00", dollars, 0).value() == amount("12")
   expect pasted("3.14159") fails :too_many_places
   expect pasted(each("1,5", ".5"), dollars, 0) fails :too_many_places
 }
 
-// Makes a dollar field from keys that have a | at the caret.
-fn with_caret(keys: Str, places: Size = 2) -> Field {
-  var field = typed(keys.replace("|", ""), Options { format: dollars, places })
-  for _ in 0..(keys.cut('|').1?.size else 0) { field.move(:left) }
-  field
-}
-
-fn pasting_at(keys: Str, text: Str, places: Size = 2) -> Field {
-  var field = with_caret(keys, places)
-  field.paste(text)
-  field
-}
-
 test "a paste loses spare zeros after the entry's point too" {
   (keys, text) = each(("12.|", "500"), ("12.5|", "000"), ("12.|00", "500"))
-  expect shown(pasting_at(keys, text)) == "$12.50|"
+  expect shown(pasted(text, into: keys)) == "$12.50|"
 }
 
 test "no zero is dropped if another digit would still be beyond the places" {
   (keys, text) = each(("12.|", "501"), ("12.|34", "500"), ("12.|4", "50"))
-  expect pasting_at(keys, text) fails :too_many_places
+  expect pasted(text, into: keys) fails :too_many_places
 }
 
 test "with no places, a paste of just a point and zeros adds nothing" {
-  field = pasting_at("|", ".00", 0)
+  field = pasted(".00", places: 0)
   expect shown(field) == "$0|" and field.value() == amount("0")
-  expect shown(pasting_at("-|", ".00", 0)) == "-$0|"
-  expect shown(pasting_at("12|", ".00", 0)) == "$12|"
-  expect pasting_at("|", ".50", 0) fails :too_many_places
+  expect shown(pasted(".00", places: 0, into: "-|")) == "-$0|"
+  expect shown(pasted(".00", places: 0, into: "12|")) == "$12|"
+  expect pasted(".50", places: 0) fails :too_many_places
 }
 
 test "with no places, zeros and their point aren't dropped before more digits" {
-  expect pasting_at(each("1|2", "1|0", "|2"), each(".00", "5.0"), 0) fails :too_many_places
+  expect pasted(
+    each(".00", "5.0"),
+    places: 0,
+    into: each("1|2", "1|0", "|2"),
+  ) fails :too_many_places
 }
 
 test "with no places, a point that ends a paste is dropped wherever it goes" {
-  expect shown(pasting_at("1|2", "5.", 0)) == "$15|2"
+  expect shown(pasted("5.", places: 0, into: "1|2")) == "$15|2"
 }
 
 // Pastes in place of some of the keys, and compares the answer with what the digits then spell.
@@ -326,8 +292,7 @@ test "beside other digits, a dot right after the prefix has no readings" {
 test "a dot right after the prefix still asks if no digit stays in the entry" {
   var field = typed("-5.25", Options { format: dollars })
   field.select(each(0, 1), field.view().text.size)
-  both = Refusal.ambiguous(amount("50"), amount("0.50"))
-  expect field.paste("$.50") fails refusal and refusal == both
+  expect_to_ask(field, "$.50", "50", "0.50")
 }
 
 test "beside other digits, any other dot near the prefix is still the point" {
@@ -352,7 +317,7 @@ test "what one field shows, another never takes for a different number" (
   var field =
     Field.new(Options { format: Format { ..formats[source], prefix: "", suffix: "" }, places })
   field.set_value(value)
-  taken = pasted(field.view().text, formats[target], places) catch Refusal(refusal) {
+  taken = pasted(field.view().text, formats[target], places).value() catch Refusal(refusal) {
     expect refusal is :ambiguous(whole, fraction) and (whole == value or fraction == value)
     return
   }
@@ -374,7 +339,7 @@ test "a whole number that has lost any of its group separators is never taken fo
   }
 
   value = amount("{number}")
-  taken = pasted(text, format, places) catch Refusal(refusal) {
+  taken = pasted(text, format, places).value() catch Refusal(refusal) {
     expect refusal is :not_a_number or (refusal is :ambiguous(whole, _) and whole == value)
     return
   }
@@ -430,7 +395,7 @@ test "a price is never misread for the way that its currency is abbreviated" {
     value = amount(number.replace(",", "")).with_places(2)
     sign = if number.starts_with("-") { "-" } else { "" }
     text = "{sign}{name}{written}{number.trim_prefix("-")}"
-    taken = pasted(text, Format { prefix: "{name}{own}" }) catch Refusal(refusal) {
+    taken = pasted(text, Format { prefix: "{name}{own}" }).value() catch Refusal(refusal) {
       expect written != own
       if refusal is :ambiguous(whole, _) { expect whole.with_places(2) == value }
       continue
@@ -452,7 +417,7 @@ test "whatever the prefix is made of, a dot right after it gives both readings" 
 
   (sign, digits) = (if number < 0 { "-" } else { "" }, "{Int(number).abs()}")
   text = "{sign}{format.prefix.trim_suffix(" ")}.{digits}"
-  expect_to_ask(text, "{number}", "{sign}0.{digits}", format, places)
+  expect_to_ask(empty(format, places), text, "{number}", "{sign}0.{digits}")
 
   // Beside a digit, it gives neither.
   var field = typed("5", Options { format, places })
@@ -468,7 +433,7 @@ test "the only hidden characters that a paste drops are those that leave a numbe
     if not unicode.is_default_ignorable(c) { continue }
     is_harmless = (direction_marks + hints).contains("{c}")
     for text in ["{c}12", "1{c}2", "12{c}"] {
-      taken = pasted(text) catch _ { none }
+      taken = pasted(text).value() catch _ { none }
       expect (code.hex(4), taken) == (code.hex(4), if is_harmless { amount("12.00") } else { none })
     }
   }
@@ -476,5 +441,5 @@ test "the only hidden characters that a paste drops are those that leave a numbe
 
 test "a hidden character in the field's own affix doesn't stop a paste" {
   format = Format { prefix: "$", suffix: " Kilo\u{ad}meter" }
-  expect pasted("$5{format.suffix}", format) == amount("5.00")
+  expect pasted("$5{format.suffix}", format).value() == amount("5.00")
 }

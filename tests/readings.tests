@@ -2,7 +2,7 @@
 // paste. The model writes its digits in every notation, and sees which of them give the same text.
 
 import numberfield { Amount, Field, Format, Options, Refusal }
-import ./helpers { amount, formats, grouped, in_script, odd_formats }
+import ./helpers { Answer, amount, answer, formats, grouped, in_script, odd_formats }
 
 const common_points: List<Char> = ['.', ',', '٫']
 const common_group_separators: List<Char> = ['.', ',', ' ', '\'', '’', '٬']
@@ -86,15 +86,15 @@ pub fn model_piece(sign: Str, unsigned: Str, format: Format, places: Size) -> Te
   }
 }
 
-type Outcome = taken(Amount?) | refused(Refusal)
-
-fn actual(text: Str, format: Format, places: Size) -> Outcome {
-  var field = Field.new(Options { format, places, min: "1", max: "2" })
-  field.paste(text) catch refusal { return :refused(refusal) }
-  :taken(field.value())
+// The model knows only the value. The range is narrow, to show that it never picks a reading.
+fn value_answer(text: Str, format: Format, places: Size) -> Answer<Amount?> {
+  match answer(Field.new(Options { format, places, min: "1", max: "2" }), text) {
+    :taken(view) => :taken(view.value)
+    :refused(refusal) => :refused(refusal)
+  }
 }
 
-fn expected(sign: Str, unsigned: Str, format: Format, places: Size) -> Outcome {
+fn expected(sign: Str, unsigned: Str, format: Format, places: Size) -> Answer<Amount?> {
   plain = model_paste(sign, unsigned, format, places) catch refusal { return :refused(refusal) }
   (whole, fraction) = plain.cut('.')
   needed = (fraction else "").trim_end_chars("0")
@@ -113,14 +113,19 @@ pub fn doubt_after_prefix(sign: Str, unsigned: Str, format: Format) -> Refusal? 
   none
 }
 
-fn expected_after_prefix(sign: Str, unsigned: Str, format: Format, places: Size) -> Outcome {
+fn expected_after_prefix(
+  sign: Str,
+  unsigned: Str,
+  format: Format,
+  places: Size,
+) -> Answer<Amount?> {
   if doubt_after_prefix(sign, unsigned, format) is some(doubt) { return :refused(doubt) }
   expected(sign, unsigned, format, places)
 }
 
 fn expect_as_modeled(text: Str, format: Format, places: Size) {
   // The text is on both sides so that a failure shows it.
-  expect (text, actual(text, format, places)) == (text, expected("", text, format, places))
+  expect (text, value_answer(text, format, places)) == (text, expected("", text, format, places))
 }
 
 test "every short paste with one mark is read as the model reads it" {
@@ -154,8 +159,8 @@ test "a paste that's taken with a mark after it means the same without the mark"
       for last in ["", "50", "500", "567", "5678"] {
         text = "{first}{mark}{last}"
         for punctuation in ".,٫'".chars {
-          :taken(value) = actual("{text}{punctuation}", format, places) else continue
-          expect (text, punctuation, actual(text, format, places))
+          :taken(value) = value_answer("{text}{punctuation}", format, places) else continue
+          expect (text, punctuation, value_answer(text, format, places))
             == (text, punctuation, :taken(value))
         }
       }
@@ -199,11 +204,11 @@ test "a longer paste, with a sign, affixes and any script, is read as the model 
   (sign, written_sign) = pick([("", ""), ("-", "-"), ("", "+"), ("-", "−")], choices.2)
   body = in_script(numeral.unsigned(), pick(['0', '٠', '０', '०'], choices.3))
   text = written_sign + if has_affixes { format.prefix + body + format.suffix } else { body }
-  outcome = if has_affixes {
+  modeled = if has_affixes {
     expected_after_prefix(sign, numeral.unsigned(), format, places)
   } else {
     expected(sign, numeral.unsigned(), format, places)
   }
 
-  expect (text, actual(text, format, places)) == (text, outcome)
+  expect (text, value_answer(text, format, places)) == (text, modeled)
 }
