@@ -10,14 +10,17 @@ pub const ungrouped = Format { group_sizes: [] }
 pub const formats: List<Format> = [dollars, german, french, indian, swiss, chinese, ungrouped]
 
 // No country writes these, but a caller could ask for them.
-pub const odd_formats: List<Format> = [
+const odd_formats: List<Format> = [
   Format { group_sizes: [2], suffix: " m2" },
   Format { group_separator: '_', group_sizes: [1, 4, 2], minus_follows_prefix: true },
   Format { decimal_separator: '\'', group_separator: '.' },
   Format { decimal_separator: '٫', group_separator: '٬', prefix: "€ " },
 ]
 
-pub type FormatIndex = Int where 0 <= it <= 6
+pub const all_formats: List<Format> = formats + odd_formats
+
+pub type FormatIndex = Int where 0 <= it < formats.size
+pub type AnyFormatIndex = Int where 0 <= it < all_formats.size
 
 pub fn amount(text: Str) -> Amount { Amount.read(text) else panic("that's plain text") }
 

@@ -2,10 +2,10 @@
 
 import numberfield { Field, Format, Options, View }
 import ./helpers {
-  Answer, ambiguous, amount, answer, dollars, empty, expect_to_ask, formats, german, grouped,
-  odd_formats, pasted, shown, typed,
+  Answer, all_formats, ambiguous, amount, answer, dollars, empty, expect_to_ask, german, grouped,
+  pasted, shown, typed,
 }
-import ./readings { Numeral, model_paste }
+import ./readings { WrittenNumber, model_paste }
 
 const kroner = Format { ..german, suffix: ",-" }
 
@@ -228,7 +228,7 @@ fn expect_as_with_minus(field: Field, number: Str, format: Format) {
 }
 
 const both_affixes = Format { prefix: "$", suffix: " (net)" }
-const all_formats: List<Format> = formats + odd_formats + [both_affixes]
+const ledger_formats: List<Format> = all_formats + [both_affixes]
 
 // The entry is empty, or has digits that stay after the caret or before it.
 fn fields_to_paste_into(options: Options) -> List<Field> {
@@ -236,7 +236,7 @@ fn fields_to_paste_into(options: Options) -> List<Field> {
 }
 
 test "a doubtful number gets the answer that it would with a leading minus" {
-  (format, places) = (each(all_formats), each(0, 2, 3))
+  (format, places) = (each(ledger_formats), each(0, 2, 3))
   for field in fields_to_paste_into(Options { format, places }) {
     for number in "0 007 .50 ,500 5. 0,500 1,500 1.500 1.234, 1000,000 1.5000 5k .".words() {
       expect_as_with_minus(field, number, format)
@@ -245,12 +245,12 @@ test "a doubtful number gets the answer that it would with a leading minus" {
 }
 
 test "any number gets the answer that it would with a leading minus" (
-  numeral: Numeral,
+  written: WrittenNumber,
   choices: (u8, u8),
 ) {
-  format = all_formats[choices.0 % all_formats.size]
+  format = ledger_formats[choices.0 % ledger_formats.size]
   for field in fields_to_paste_into(Options { format, places: choices.1 % 6 }) {
-    expect_as_with_minus(field, numeral.unsigned(), format)
+    expect_as_with_minus(field, written.unsigned(), format)
   }
 }
 
@@ -294,7 +294,7 @@ fn layouts(format: Format) -> List<List<Text>> {
 }
 
 test "a break parts a minus from its digits, and anywhere else it's just a space" {
-  format = each(all_formats + [kroner])
+  format = each(ledger_formats + [kroner])
   field = empty(format)
   for parts in layouts(format) {
     [minus, digit] = ["−", "5"].filter_map(part => parts.find(part)) else panic("both are there")
@@ -318,15 +318,15 @@ test "a break parts a minus from its digits, and anywhere else it's just a space
 }
 
 test "an amount that's pasted with the cells around it is never taken as negative" (
-  numeral: Numeral,
+  written: WrittenNumber,
   choices: (u8, u8, u8, u8),
 ) {
-  format = all_formats[choices.0 % all_formats.size]
+  format = ledger_formats[choices.0 % ledger_formats.size]
   (prefix, suffix) = (format.prefix, format.suffix)
   cells = ["", prefix, suffix, "-", " {prefix}-   ", "-{prefix}", " {suffix} - ", "–{suffix}"]
   (left, right) = (cells[choices.1 % cells.size], cells[choices.2 % cells.size])
   gap = ["\t", "\n", "\r\n"][choices.3 % 3]
-  for number in [numeral.unsigned(), prefix + numeral.unsigned() + suffix] {
+  for number in [written.unsigned(), prefix + written.unsigned() + suffix] {
     text = "{left}{gap}{number}{gap}{right}"
     :taken(view) = answer(empty(format, 5), text) else continue
     expect (text, view.value?.units.sign() == -1) == (text, false)
@@ -334,7 +334,7 @@ test "an amount that's pasted with the cells around it is never taken as negativ
 }
 
 test "a price with a dash for its cents is offered as that price, in any notation and field" {
-  (format, places) = (each(all_formats), each(0, 2, 3))
+  (format, places) = (each(ledger_formats), each(0, 2, 3))
   field = empty(format, places)
   for size in 1..=7 {
     price = "1234567".first_bytes(size)
@@ -391,10 +391,10 @@ test "a doubtful price with a minus after a suffix's dash is never taken, or off
 }
 
 test "no price with a minus after a suffix's dash is taken, or offered wrongly" (
-  numeral: Numeral,
+  written: WrittenNumber,
   choices: (u8, u8, u8),
 ) {
   suffix = dashed_suffixes[choices.0 % dashed_suffixes.size]
-  format = Format { ..all_formats[choices.1 % all_formats.size], suffix }
-  expect_to_offer_price(numeral.unsigned(), Options { format, places: choices.2 % 6 })
+  format = Format { ..ledger_formats[choices.1 % ledger_formats.size], suffix }
+  expect_to_offer_price(written.unsigned(), Options { format, places: choices.2 % 6 })
 }

@@ -4,8 +4,8 @@ import big { Integer }
 import numberfield {
   Amount, Commit, Direction, Field, Format, Motion, Options, Refusal, Speed, View,
 }
-import ./helpers { FormatIndex, at, expect_to_ask, formats, grouped, odd_formats }
-import ./readings { Numeral, doubt_after_prefix, model_paste, model_piece }
+import ./helpers { AnyFormatIndex, FormatIndex, all_formats, at, expect_to_ask, formats, grouped }
+import ./readings { WrittenNumber, doubt_after_prefix, model_paste, model_piece }
 
 type Digit = Int where 0 <= it <= 9
 type Offset = Int where -1 <= it <= 20
@@ -19,9 +19,9 @@ type Event =
   | minus
   | point
   | paste_digits(u32)
-  | paste(Bool, Numeral)
-  | paste_with_plus(Numeral)
-  | paste_in_brackets(Numeral)
+  | paste(Bool, WrittenNumber)
+  | paste_with_plus(WrittenNumber)
+  | paste_in_brackets(WrittenNumber)
   | paste_before_minus(u32)
   | paste_after_prefix(u8)
   | paste_amount(i16, Places)
@@ -329,9 +329,9 @@ fn Model.perform(edit self, event: Event) fails Refusal {
       @insert(".")
     }
     :paste_digits(number) => @insert_pasted("{number}")
-    :paste(is_negative, numeral) => @paste(sign_of(is_negative), numeral.unsigned())
-    :paste_with_plus(numeral) => @paste("+", numeral.unsigned())
-    :paste_in_brackets(numeral) => @paste("-", numeral.unsigned())
+    :paste(is_negative, written) => @paste(sign_of(is_negative), written.unsigned())
+    :paste_with_plus(written) => @paste("+", written.unsigned())
+    :paste_in_brackets(written) => @paste("-", written.unsigned())
     :paste_before_minus(number) => @paste("-", "{number}")
     :paste_after_prefix(number) => {
       if doubt_after_prefix("", ".{number}", @setup.format) is some(doubt) {
@@ -401,9 +401,9 @@ fn apply(edit field: Field, model: Model, event: Event) fails Refusal {
     :minus => field.type_key('-')
     :point => field.type_key(model.setup.format.decimal_separator)
     :paste_digits(number) => field.paste("{number}")
-    :paste(is_negative, numeral) => field.paste(sign_of(is_negative) + numeral.unsigned())
-    :paste_with_plus(numeral) => field.paste("+{numeral.unsigned()}")
-    :paste_in_brackets(numeral) => field.paste("({numeral.unsigned()})")
+    :paste(is_negative, written) => field.paste(sign_of(is_negative) + written.unsigned())
+    :paste_with_plus(written) => field.paste("+{written.unsigned()}")
+    :paste_in_brackets(written) => field.paste("({written.unsigned()})")
     :paste_before_minus(number) => field.paste("{number}-")
     :paste_after_prefix(number) => field.paste("{model.setup.format.prefix}.{number}")
     :paste_amount(units, places) =>
@@ -507,12 +507,11 @@ test "a session that keeps meeting the limits matches the model" (
   expect_as_modeled(setup, choices.map(choice => small_events[choice % small_events.size]))
 }
 
-type AnyFormat = Int where 0 <= it <= 10
 type Lag = Int where 20 <= it <= 900
 type Stages = List<(Lag, Lag, Step)> where it.size <= 3
 
 test "a session with any options matches the model" (
-  index: AnyFormat,
+  index: AnyFormatIndex,
   places: Places,
   pads_fraction: Bool,
   limits: (i32?, i32?),
@@ -529,7 +528,7 @@ test "a session with any options matches the model" (
     speeds.push(Speed { after, interval: interval * 1ms, steps })
   }
 
-  format = (formats + odd_formats)[index]
+  format = all_formats[index]
   expect_as_modeled(
     Setup { format, places, pads_fraction, min: low, max: high, step, speeds },
     events,

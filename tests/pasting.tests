@@ -2,8 +2,8 @@ import big { Integer }
 import numberfield { Amount, Field, Format, Options, Refusal }
 import unicode
 import ./helpers {
-  FormatIndex, ambiguous, amount, chinese, dollars, empty, expect_to_ask, formats, french, german,
-  grouped, odd_formats, pasted, shown, typed, ungrouped,
+  FormatIndex, all_formats, ambiguous, amount, chinese, dollars, empty, expect_to_ask, formats,
+  french, german, grouped, pasted, shown, typed, ungrouped,
 }
 
 fn paste_and_pick_whole(edit field: Field, text: Str) {
@@ -370,7 +370,7 @@ fn value_after_picking(take field: Field, reading: Amount) -> Amount? {
 }
 
 test "any part of a field's text that's cut and pasted back leaves the same number" {
-  (format, places) = (each(formats + odd_formats), each(0, 2, 3, 6))
+  (format, places) = (each(all_formats), each(0, 2, 3, 6))
   for plain in ["1000000", "100500", "-501234", "1234567", "1234.5", "-1034.05", "10034.567"] {
     var field = Field.new(Options { format, places, pads_fraction: false })
     field.set_value(amount(plain)) catch :too_many_places { continue }

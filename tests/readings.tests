@@ -2,7 +2,7 @@
 // paste. The model writes its digits in every notation, and sees which of them give the same text.
 
 import numberfield { Amount, Field, Format, Options, Refusal }
-import ./helpers { Answer, amount, answer, formats, grouped, in_script, odd_formats }
+import ./helpers { Answer, AnyFormatIndex, all_formats, amount, answer, grouped, in_script }
 
 const common_points: List<Char> = ['.', ',', '٫']
 const common_group_separators: List<Char> = ['.', ',', ' ', '\'', '’', '٬']
@@ -129,7 +129,7 @@ fn expect_as_modeled(text: Str, format: Format, places: Size) {
 }
 
 test "every short paste with one mark is read as the model reads it" {
-  (format, places) = (each(formats + odd_formats), each(0..=4))
+  (format, places) = (each(all_formats), each(0..=4))
   for first in ["", "0", "7", "07", "70", "000", "123", "0123", "1234", "12345"] {
     for mark in ".,' ’٫٬_\u{202f}".chars {
       for last in ["", "0", "5", "50", "000", "500", "567", "5000", "5678"] {
@@ -140,7 +140,7 @@ test "every short paste with one mark is read as the model reads it" {
 }
 
 test "every short paste with two marks is read as the model reads it" {
-  format = each(formats + odd_formats)
+  format = each(all_formats)
   for first in ["", "0", "1", "123", "1234"] {
     for middle in ["", "45", "456", "4567"] {
       for last in ["", "78", "789", "7890"] {
@@ -153,7 +153,7 @@ test "every short paste with two marks is read as the model reads it" {
 }
 
 test "a paste that's taken with a mark after it means the same without the mark" {
-  (format, places) = (each(formats + odd_formats), each(0..=4))
+  (format, places) = (each(all_formats), each(0..=4))
   for first in ["", "0", "-7", "07", "123", "1234", "1,234"] {
     for mark in ".,' ’٫٬_".chars {
       for last in ["", "50", "500", "567", "5678"] {
@@ -174,7 +174,7 @@ fn pick<T: Copy>(items: [T], choice: Choice) -> T { items[choice % items.size] }
 
 // A number in some notation, which may have one character replaced or dropped. Few texts that are
 // simply random have any reading at all.
-pub data Numeral {
+pub data WrittenNumber {
   whole: u32,
   fraction: u16?,
   separator: Choice,
@@ -183,7 +183,7 @@ pub data Numeral {
   slip: (Choice, Choice)?,
 }
 
-pub fn Numeral.unsigned(self) -> Text {
+pub fn WrittenNumber.unsigned(self) -> Text {
   sizes: List<List<Int>> = [[3], [3, 2], [3], [4], [2], []]
   separator = pick(common_group_separators + ['\u{a0}', '\u{2009}', '_'], @separator)
   var text = grouped("{@whole}", separator, pick(sizes, @sizes))
@@ -195,19 +195,20 @@ pub fn Numeral.unsigned(self) -> Text {
 }
 
 test "a longer paste, with a sign, affixes and any script, is read as the model reads it" (
-  numeral: Numeral,
-  choices: (Choice, Choice, Choice, Choice),
+  written: WrittenNumber,
+  index: AnyFormatIndex,
+  choices: (Choice, Choice, Choice),
   has_affixes: Bool,
 ) {
-  format = pick(formats + odd_formats, choices.0)
-  places = Size(choices.1 % 6)
-  (sign, written_sign) = pick([("", ""), ("-", "-"), ("", "+"), ("-", "−")], choices.2)
-  body = in_script(numeral.unsigned(), pick(['0', '٠', '０', '०'], choices.3))
+  format = all_formats[index]
+  places = Size(choices.0 % 6)
+  (sign, written_sign) = pick([("", ""), ("-", "-"), ("", "+"), ("-", "−")], choices.1)
+  body = in_script(written.unsigned(), pick(['0', '٠', '０', '०'], choices.2))
   text = written_sign + if has_affixes { format.prefix + body + format.suffix } else { body }
   modeled = if has_affixes {
-    expected_after_prefix(sign, numeral.unsigned(), format, places)
+    expected_after_prefix(sign, written.unsigned(), format, places)
   } else {
-    expected(sign, numeral.unsigned(), format, places)
+    expected(sign, written.unsigned(), format, places)
   }
 
   expect (text, value_answer(text, format, places)) == (text, modeled)
