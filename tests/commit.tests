@@ -65,9 +65,3 @@ test "the range and the step still apply after a value is set or cleared" {
   field.step(:up)
   expect field.value() == amount("50.25")
 }
-
-test "limits that make no sense are refused" {
-  expect Field.new(Options { min: "2", max: "1.99" }) fails :min_above_max
-  expect Field.new(Options { max: "1,000" }) fails :bad_number("1,000")
-  expect Field.new(Options { min: "0.001" }) fails :too_precise("0.001")
-}

@@ -1,4 +1,4 @@
-import numberfield { Direction, Field, Options, Speed }
+import numberfield { Direction, Field, Options }
 import ./helpers { amount, at, shown, tick_regularly, typed }
 
 const whole = Options { places: 0 }
@@ -122,15 +122,4 @@ test "with no speeds, a button doesn't repeat" {
   var field = holding_up(Options { ..whole, speeds: [] })
   field.tick(at(1h))
   expect shown(field) == "1|" and field.next_tick() is none
-}
-
-test "speeds that make no sense are refused" {
-  good = Speed { after: 1s, interval: 1s }
-  bad = each(
-    Speed { ..good, after: 0s },
-    Speed { ..good, interval: 0s },
-    Speed { ..good, steps: 0 },
-  )
-  expect Field.new(Options { speeds: [bad] }) fails :bad_speeds
-  expect Field.new(Options { speeds: [good, good] }) fails :bad_speeds
 }

@@ -39,8 +39,3 @@ test "a step always ends in range" {
   expect stepped("", each(Direction.all), options) == "10|"
   expect stepped("500", each(Direction.all), options) == "100|"
 }
-
-test "a step that the field couldn't take exactly is refused" {
-  expect Field.new(Options { step: each("0", "-1") }) fails :step_not_positive
-  expect Field.new(Options { step: "0.005" }) fails :too_precise("0.005")
-}

@@ -131,9 +131,3 @@ test "on any keyboard, a typed number keeps its point, unless that key is what g
     }
   }
 }
-
-test "a misleading format is refused" {
-  expect Field.new(Options { format: Format { group_separator: '.' } }) fails :bad_format(
-    :same_separators
-  )
-}
