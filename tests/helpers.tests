@@ -15,9 +15,13 @@ const odd_formats: List<Format> = [
   Format { group_separator: '_', group_sizes: [1, 4, 2], minus_follows_prefix: true },
   Format { decimal_separator: '\'', group_separator: '.' },
   Format { decimal_separator: '٫', group_separator: '٬', prefix: "€ " },
+  Format { prefix: "$", suffix: " (net)" },
 ]
 
 pub const all_formats: List<Format> = formats + odd_formats
+
+// Its suffix ends in a dash, which only some tests expect, so it's in none of the lists.
+pub const kroner = Format { ..german, suffix: ",-" }
 
 pub type FormatIndex = Int where 0 <= it < formats.size
 pub type AnyFormatIndex = Int where 0 <= it < all_formats.size
@@ -41,6 +45,11 @@ pub fn pasted(text: Str, format: Format = dollars, places: Size = 2, into: Str =
   var field = typed(into, Options { format, places })
   field.paste(text)
   field
+}
+
+// The entry is empty, or has digits that stay after the caret or before it.
+pub fn fields_to_paste_into(options: Options) -> List<Field> {
+  [typed("", options), typed("|12", options), typed("12|", options)]
 }
 
 // How a paste ends, as a value that can be compared.

@@ -5,7 +5,7 @@ import numberfield {
   Amount, Commit, Direction, Field, Format, Motion, Options, Refusal, Speed, View,
 }
 import ./helpers { AnyFormatIndex, FormatIndex, all_formats, at, expect_to_ask, formats, grouped }
-import ./readings { WrittenNumber, doubt_after_prefix, model_paste, model_piece }
+import ./pasting/model { WrittenNumber, doubt_after_prefix, model_paste, model_piece }
 
 type Digit = Int where 0 <= it <= 9
 type Offset = Int where -1 <= it <= 20

@@ -2,7 +2,7 @@
 // paste. The model writes its digits in every notation, and sees which of them give the same text.
 
 import numberfield { Amount, Field, Format, Options, Refusal }
-import ./helpers { Answer, AnyFormatIndex, all_formats, amount, answer, grouped, in_script }
+import ../helpers { Answer, AnyFormatIndex, all_formats, amount, answer, grouped, in_script }
 
 const common_points: List<Char> = ['.', ',', '٫']
 const common_group_separators: List<Char> = ['.', ',', ' ', '\'', '’', '٬']
