@@ -25,6 +25,7 @@ pub const kroner = Format { ..german, suffix: ",-" }
 
 pub type FormatIndex = Int where 0 <= it < formats.size
 pub type AnyFormatIndex = Int where 0 <= it < all_formats.size
+pub type Places = Int where 0 <= it <= 4
 
 pub fn amount(text: Str) -> Amount { Amount.read(text) else panic("that's plain text") }
 
@@ -68,6 +69,10 @@ pub fn expect_to_ask(take field: Field, text: Str, first: Str, second: Str) {
   before = field.view()
   expect field.paste(text) fails refusal and refusal == ambiguous(first, second)
   expect field.view() == before
+}
+
+pub fn paste_and_pick_whole(edit field: Field, text: Str) {
+  field.paste(text) catch :ambiguous(whole, _) { field.paste_amount(whole) }
 }
 
 pub fn at(time: Duration) -> MonotonicTime { MonotonicTime.distant_past() + 1h + time }

@@ -4,12 +4,13 @@ import big { Integer }
 import numberfield {
   Amount, Commit, Direction, Field, Format, Motion, Options, Refusal, Speed, View,
 }
-import ./helpers { AnyFormatIndex, FormatIndex, all_formats, at, expect_to_ask, formats, grouped }
+import ./helpers {
+  AnyFormatIndex, FormatIndex, Places, all_formats, at, expect_to_ask, formats, grouped,
+}
 import ./pasting/model { WrittenNumber, doubt_after_prefix, model_paste, model_piece }
 
 type Digit = Int where 0 <= it <= 9
 type Offset = Int where -1 <= it <= 20
-type Places = Int where 0 <= it <= 4
 type Step = Int where 1 <= it <= 2_000
 type Wait = Int where 0 <= it <= 4_000
 

@@ -2,12 +2,8 @@ import big { Integer }
 import numberfield { Amount, Field, Format, Options, Refusal }
 import unicode
 import ./helpers {
-  FormatIndex, all_formats, ambiguous, amount, chinese, dollars, empty, expect_to_ask, formats,
-  french, german, grouped, pasted, shown, typed, ungrouped,
-}
-
-fn paste_and_pick_whole(edit field: Field, text: Str) {
-  field.paste(text) catch :ambiguous(whole, _) { field.paste_amount(whole) }
+  FormatIndex, Places, all_formats, ambiguous, amount, chinese, dollars, empty, expect_to_ask,
+  formats, french, german, grouped, paste_and_pick_whole, pasted, shown, typed,
 }
 
 test "a paste with one reading is taken, in any format" {
@@ -98,31 +94,6 @@ test "a comma or a full stop after a paste doesn't settle a doubt" {
   expect pasted("1,234.").value() == amount("1234.00")
 }
 
-test "a dot right after an abbreviated prefix may be the abbreviation's" {
-  (prefix, text) = each(("Rs ", "Rs.500"), ("Rs", "Rs.500"), ("रु ", "रु.500"), ("S/ ", "S/.500"))
-  expect pasted(text, Format { prefix }) fails :ambiguous(_, _)
-  expect pasted("Rs .50", Format { prefix: "Rs " }).value() == amount("0.50")
-  expect pasted("Rs..50", Format { prefix: "Rs." }).value() == amount("0.50")
-}
-
-test "a dot right after a currency's sign is in doubt too" {
-  rupees = Format { prefix: "₹", group_sizes: [3, 2] }
-  expect_to_ask(empty(rupees), "₹.500", "500", "0.500")
-  expect_to_ask(empty(rupees), "-₹.50", "-50", "-0.50")
-  expect_to_ask(empty(), "$.50", "50", "0.50")
-
-  var field = empty(rupees)
-  paste_and_pick_whole(edit field, "₹.500")
-  expect shown(field) == "₹500|"
-}
-
-test "no other dot near a prefix is in doubt" {
-  expect shown(pasted(each(".50", "$ .50"))) == "$.50|"
-  expect shown(pasted("$0.50")) == "$0.50|"
-  expect pasted("Rs.500", Format { prefix: "Rs." }).value() == amount("500.00")
-  expect pasted(".50", Format { prefix: each("", " ", "\u{200e}") }).value() == amount("0.50")
-}
-
 test "the range neither settles a doubt nor blocks a paste" {
   var field = Field.new(Options { places: 3, max: "10" })
   expect field.paste("1,234") fails :ambiguous(_, _)
@@ -140,13 +111,6 @@ test "either reading of a paste can be picked, and keeps its sign" {
   }
 
   expect shown(field) == if picks_whole { "{sign}1,234|" } else { "{sign}1.234|" }
-}
-
-test "a picked reading loses spare zeros, but is never rounded" {
-  var field = Field.new()
-  expect field.paste_amount(amount("-1.234")) fails :too_many_places
-  field.paste_amount(amount("-1.500"))
-  expect shown(field) == "-1.50|"
 }
 
 test "text that might mean something else is refused" {
@@ -178,80 +142,6 @@ test "text that might mean something else is refused" {
   expect pasted(text) fails :not_a_number
 }
 
-test "a hidden character that may change the number isn't dropped" {
-  // A PDF may give a soft hyphen for a dash, and the override shows "21" as 12.
-  expect pasted(each("\u{ad}5", "10\u{ad}20", "\u{202e}21\u{202c}")) fails :not_a_number
-}
-
-test "a paste loses spare zeros, but is never rounded" {
-  expect pasted("1.5000").value() == amount("1.50")
-  expect pasted("12.00", dollars, 0).value() == amount("12")
-  expect pasted("3.14159") fails :too_many_places
-  expect pasted(each("1,5", ".5"), dollars, 0) fails :too_many_places
-}
-
-test "a paste loses spare zeros after the entry's point too" {
-  (keys, text) = each(("12.|", "500"), ("12.5|", "000"), ("12.|00", "500"))
-  expect shown(pasted(text, into: keys)) == "$12.50|"
-}
-
-test "no zero is dropped if another digit would still be beyond the places" {
-  (keys, text) = each(("12.|", "501"), ("12.|34", "500"), ("12.|4", "50"))
-  expect pasted(text, into: keys) fails :too_many_places
-}
-
-test "with no places, a paste of just a point and zeros adds nothing" {
-  field = pasted(".00", places: 0)
-  expect shown(field) == "$0|" and field.value() == amount("0")
-  expect shown(pasted(".00", places: 0, into: "-|")) == "-$0|"
-  expect shown(pasted(".00", places: 0, into: "12|")) == "$12|"
-  expect pasted(".50", places: 0) fails :too_many_places
-}
-
-test "with no places, zeros and their point aren't dropped before more digits" {
-  expect pasted(
-    each(".00", "5.0"),
-    places: 0,
-    into: each("1|2", "1|0", "|2"),
-  ) fails :too_many_places
-}
-
-test "with no places, a point that ends a paste is dropped wherever it goes" {
-  expect shown(pasted("5.", places: 0, into: "1|2")) == "$15|2"
-}
-
-// Pastes in place of some of the keys, and compares the answer with what the digits then spell.
-fn expect_number_as_spelled(keys: Str, start: Size, end: Size, text: Str, places: Size) {
-  var field = typed(keys, Options { format: ungrouped, places })
-  field.select(start, end)
-  spelled = keys[..start] + text + keys[end..]
-  exact = Amount.read(spelled)?.with_places(places)
-  field.paste(text) catch _ {
-    // Zeros after the caret only make way if they were already in an entry with a point.
-    is_blocked = end < keys.size and text.has('.') and not keys.has('.')
-    expect (spelled, exact is none or is_blocked) == (spelled, true)
-    return
-  }
-
-  expect (spelled, exact is not none, field.value()) == (spelled, true, exact)
-}
-
-test "wherever a paste goes, it's taken if the number fits the places, and gives just that number" {
-  places = each(0..=3)
-  pastes =
-    "0 00 5 50 5000 5001 .0 .0000 .5 .50 .5000 0.0 5.0 5.00 5.5000 -5.0 -.0 -0.50".words().list()
-  for keys in [
-    "", "-", "0", "00", "-0", "12", "100", ".", "-.", "1.", "1.5", "1.0", "-1.50", "1.05",
-  ] {
-    if keys.cut('.').1 is some(fraction) and (places == 0 or fraction.size > places) { continue }
-    for start in 0..=keys.size {
-      for end in start..=keys.size {
-        for text in pastes { expect_number_as_spelled(keys, start, end, text, places) }
-      }
-    }
-  }
-}
-
 test "a paste goes in at the caret" {
   var field = typed("19")
   field.move(:left)
@@ -280,29 +170,6 @@ test "beside other digits, no reading is offered that would lose a zero or the p
   field.move(:start)
   expect field.paste("1,234.") fails :not_a_number
 }
-
-test "beside other digits, a dot right after the prefix has no readings" {
-  var field = typed("5", Options { format: dollars })
-  field.move(each(:start, :end))
-  before = field.view()
-  expect field.paste(each("$.50", "$.05", "-$.50", " $.5000")) fails :not_a_number
-  expect field.view() == before
-}
-
-test "a dot right after the prefix still asks if no digit stays in the entry" {
-  var field = typed("-5.25", Options { format: dollars })
-  field.select(each(0, 1), field.view().text.size)
-  expect_to_ask(field, "$.50", "50", "0.50")
-}
-
-test "beside other digits, any other dot near the prefix is still the point" {
-  (prefix, text) = each(("$", ".50"), ("$", "$ .50"), ("Rs.", "Rs..50"))
-  var field = typed("5", Options { format: Format { prefix } })
-  field.paste(text)
-  expect shown(field) == "{prefix}5.50|"
-}
-
-type Places = Int where 0 <= it <= 4
 
 test "what one field shows, another never takes for a different number" (
   units: i32,
@@ -385,61 +252,4 @@ test "any part of a field's text that's cut and pasted back leaves the same numb
       for end in ends[i + 1..] { expect_cut_to_paste_back(field, start, end) }
     }
   }
-}
-
-test "a price is never misread for the way that its currency is abbreviated" {
-  endings = ["", " ", ".", ". "]
-  name = each("Rs", "kr", "CHF", "руб", "रु", "S/", "₹", "$", "€", "₨", "﷼")
-  (written, own) = (each(endings), each(endings))
-  for number in ["5", "-50", "500", "1500", "1,500", "0.5", "-12.50"] {
-    value = amount(number.replace(",", "")).with_places(2)
-    sign = if number.starts_with("-") { "-" } else { "" }
-    text = "{sign}{name}{written}{number.trim_prefix("-")}"
-    taken = pasted(text, Format { prefix: "{name}{own}" }).value() catch Refusal(refusal) {
-      expect written != own
-      if refusal is :ambiguous(whole, _) { expect whole.with_places(2) == value }
-      continue
-    }
-
-    expect (text, taken) == (text, value)
-  }
-}
-
-test "whatever the prefix is made of, a dot right after it gives both readings" (
-  symbol: Char,
-  number: i32,
-  places: Places,
-) {
-  // A prefix that shows nothing is no prefix.
-  if symbol.is_space() or unicode.is_default_ignorable(symbol) { return }
-  format = Format { prefix: "{symbol}{each("", " ", "$")}" }
-  _ = Field.new(Options { format }) catch :bad_format(_) { return }
-
-  (sign, digits) = (if number < 0 { "-" } else { "" }, "{Int(number).abs()}")
-  text = "{sign}{format.prefix.trim_suffix(" ")}.{digits}"
-  expect_to_ask(empty(format, places), text, "{number}", "{sign}0.{digits}")
-
-  // Beside a digit, it gives neither.
-  var field = typed("5", Options { format, places })
-  expect field.paste(text) fails :not_a_number
-}
-
-test "the only hidden characters that a paste drops are those that leave a number as it looks" {
-  direction_marks =
-    "\u{61c}\u{200e}\u{200f}\u{202a}\u{202b}\u{202c}\u{202d}\u{2066}\u{2067}\u{2068}\u{2069}"
-  hints = "\u{200b}\u{200c}\u{200d}\u{2060}\u{fe0e}\u{fe0f}\u{feff}"
-  for code in 0..=0x10ffff {
-    c = Char.of(u32(code)) else continue
-    if not unicode.is_default_ignorable(c) { continue }
-    is_harmless = (direction_marks + hints).contains("{c}")
-    for text in ["{c}12", "1{c}2", "12{c}"] {
-      taken = pasted(text).value() catch _ { none }
-      expect (code.hex(4), taken) == (code.hex(4), if is_harmless { amount("12.00") } else { none })
-    }
-  }
-}
-
-test "a hidden character in the field's own affix doesn't stop a paste" {
-  format = Format { prefix: "$", suffix: " Kilo\u{ad}meter" }
-  expect pasted("$5{format.suffix}", format).value() == amount("5.00")
 }

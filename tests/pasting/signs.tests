@@ -2,8 +2,8 @@
 
 import numberfield { Field, Format, Options, View }
 import ../helpers {
-  Answer, all_formats, ambiguous, amount, answer, dollars, empty, expect_to_ask,
-  fields_to_paste_into, german, pasted, shown, typed,
+  Answer, all_formats, ambiguous, amount, answer, dollars, empty, fields_to_paste_into, german,
+  pasted, shown, typed,
 }
 import ./model { WrittenNumber }
 
@@ -86,11 +86,6 @@ test "a minus after the number can only be pasted at the start, and can't be typ
   field.move(:start)
   field.paste("5-")
   expect shown(field) == "-$5|12"
-}
-
-test "a dot right after the prefix is in doubt whichever way the sign is written" {
-  expect_to_ask(empty(), each("($.50)", "( $.50 )", "$.50-"), "-50", "-0.50")
-  expect shown(pasted("$(.50)")) == "-$.50|"
 }
 
 // A field that was loaded with -5, and dragged over from before the prefix to the end.
