@@ -1,7 +1,8 @@
-// The limits that README.md lists. They aren't wanted, but it has to go on describing them truly.
+// The limits that README.md lists, and the pastes that it says are taken without asking. They
+// aren't wanted, but it has to go on describing them truly.
 
 import numberfield { Format, Options, Refusal }
-import ./helpers { amount, german, indian, pasted, shown, swiss, typed }
+import ./helpers { amount, french, german, indian, pasted, shown, swiss, typed }
 
 test "a dash in place of the francs is taken for a minus" {
   expect pasted("Fr. –.50", Format { prefix: "Fr. " }).value() == amount("-0.50")
@@ -28,4 +29,24 @@ test "text that's cut from inside the prefix can come back as another number" {
   expect field.view().anchor == "Rs.".size
   field.paste(field.view().text[2..])
   expect field.value() == amount("0.50")
+}
+
+test "a paste that's short of that doubt is taken, though its writer may have meant another number" {
+  (text, taken) = each(
+    ("1,500", "$1,500|"),
+    ("1000,50", "$1,000.50|"),
+    ("0,500", "$0.50|"),
+    ("1000.000", "$1,000.00|"),
+    ("1 000,000", "$1,000.00|"),
+  )
+
+  expect shown(pasted(text)) == taken
+  expect shown(pasted("1500,000", german)) == "1.500,00| €"
+}
+
+test "the README's other examples of pastes that don't ask are taken as it says" {
+  expect pasted("1500,000", french).value() == amount("1500.00")
+  expect pasted("$-.50").value() == amount("-0.50")
+  expect pasted("100 200").value() == amount("100200.00")
+  expect pasted("100,200,300").value() == amount("100200300.00")
 }

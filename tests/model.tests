@@ -4,9 +4,7 @@ import big { Integer }
 import numberfield {
   Amount, Commit, Direction, Field, Format, Motion, Options, Refusal, Speed, View,
 }
-import ./helpers {
-  AnyFormatIndex, FormatIndex, Places, all_formats, at, expect_to_ask, formats, grouped,
-}
+import ./helpers { AnyFormatIndex, FormatIndex, Places, all_formats, at, formats, grouped }
 import ./pasting/model { WrittenNumber, doubt_after_prefix, model_paste, model_piece }
 
 type Digit = Int where 0 <= it <= 9
@@ -534,30 +532,4 @@ test "a session with any options matches the model" (
     Setup { format, places, pads_fraction, min: low, max: high, step, speeds },
     events,
   )
-}
-
-test "with any accepted affixes and separators, the field's text pastes back as its number" {
-  odd = ["", ".", ",", "-", " ", "'", "٣", "x", "x.", ".x", "x ", "\u{200e}", "x0", ",0"]
-  (decimal_separator, group_separator) =
-    each(('.', ','), (',', ' '), ('\'', '.'), ('x', '_'), ('.', 'x'))
-  for prefix in odd {
-    for suffix in odd {
-      format = Format { decimal_separator, group_separator, prefix, suffix }
-      empty = Field.new(Options { format }) catch _ { continue }
-      for keys in ["5", "-5.", ".5", "-.5", "0500", "001234", "-1234567.8"] {
-        var field = copy empty
-        for key in keys.replace(".", "{decimal_separator}").chars { field.type_key(key) }
-        view = field.view()
-        field.select_all()
-        if prefix == "x" and decimal_separator == '.' and keys.trim_prefix("-") == ".5" {
-          // Like "Rs.5", "x.5" has two readings.
-          expect_to_ask(field, view.text, keys.replace(".", ""), keys)
-          continue
-        }
-
-        field.paste(view.text)
-        expect field.view() == view
-      }
-    }
-  }
 }

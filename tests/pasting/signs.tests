@@ -7,6 +7,17 @@ import ../helpers {
 }
 import ./model { WrittenNumber }
 
+test "signs, the field's affixes and blank edges are understood" {
+  expect pasted(each("-$5", "$-5", " − $ 5\r\n", "\u{200e}-5.")).value() == amount("-5.00")
+  expect pasted(each("+5€", "5\u{a0}€"), german).value() == amount("5.00")
+}
+
+test "every kind of minus and of group space is understood" {
+  minus = each('-', '\u{2212}', '\u{2013}', '\u{ff0d}')
+  space = each(' ', '\u{a0}', '\u{2007}', '\u{2009}', '\u{202f}')
+  expect pasted("{minus}1{space}234").value() == amount("-1234.00")
+}
+
 test "brackets are a minus, with the prefix inside or outside them" {
   field = pasted(each("(1,234.50)", "($1,234.50)", "$ ( 1,234.50 )", " ( $ 1,234.50)\r\n"))
   expect shown(field) == "-$1,234.50|" and field.value() == amount("-1234.50")
