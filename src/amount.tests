@@ -13,7 +13,7 @@ test "plain text is read exactly" {
   expect amount(huge).text() == huge
 }
 
-test "anything else isn't an amount" {
+test "text that isn't a plain number isn't an amount" {
   text = each("", "-", ".", "-.", "--1", "+1", "1-", "1.2.3", "1,000", "1e3", " 1", ".-5", "١")
   expect Amount.read(text) is none
 }

@@ -52,7 +52,7 @@ test "a released button has gone as far on a slow machine as on a fast one" {
   expect field.view().text == expected and field.next_tick() is none
 }
 
-test "so has a button whose hold is ended by the other one" {
+test "a hold that the other button ends has gone as far on a slow machine as on a fast one" {
   var field = holding_up()
   tick_regularly(edit field, each(16ms, 1s, 1m), 3.9s)
   field.press(:down, at(3.9s))

@@ -31,7 +31,7 @@ test "text that's cut from inside the prefix can come back as another number" {
   expect field.value() == amount("0.50")
 }
 
-test "a paste that's short of that doubt is taken, though its writer may have meant another number" {
+test "a paste with only one likely reading is taken, though its writer may have meant another" {
   (text, taken) = each(
     ("1,500", "$1,500|"),
     ("1000,50", "$1,000.50|"),
@@ -44,7 +44,7 @@ test "a paste that's short of that doubt is taken, though its writer may have me
   expect shown(pasted("1500,000", german)) == "1.500,00| €"
 }
 
-test "the README's other examples of pastes that don't ask are taken as it says" {
+test "a list, a dot after a sign and a comma where spaces group are taken without asking" {
   expect pasted("1500,000", french).value() == amount("1500.00")
   expect pasted("$-.50").value() == amount("-0.50")
   expect pasted("100 200").value() == amount("100200.00")

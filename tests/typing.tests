@@ -103,6 +103,7 @@ test "on any keyboard, a typed number keeps its point, unless that key is what g
   whole: i32,
   fraction: u8,
 ) {
+  // Each input is typed into 252 fields, which could pass the usual limit on a slow machine.
   set_time_limit(120s)
 
   // Each has its zero, its point, and the ASCII key that the point is a wide form of.

@@ -205,7 +205,7 @@ test "undo ends a hold with no more steps" {
   expect field.redo() and shown(field) == "$18.00|"
 }
 
-test "so does a redo, after a press that a limit stopped" {
+test "redo ends a hold with no more steps, after a press that a limit stopped" {
   var field = loaded("10", Options { ..price, max: "10" })
   field.step(:down, 5)
   field.undo()
@@ -215,7 +215,7 @@ test "so does a redo, after a press that a limit stopped" {
   expect shown(field) == "$5.00|"
 }
 
-test "with nothing to do, they leave a hold and its change to go on" {
+test "an undo or a redo with nothing to do leaves a hold and its change to go on" {
   var field = loaded("10")
   field.press(:up, at(0s))
   expect not field.redo()

@@ -13,7 +13,7 @@ test "a dot right after an abbreviated prefix may be the abbreviation's" {
   expect pasted("Rs..50", Format { prefix: "Rs." }).value() == amount("0.50")
 }
 
-test "a dot right after a currency's sign is in doubt too" {
+test "a dot right after a currency's symbol gives both readings" {
   rupees = Format { prefix: "₹", group_sizes: [3, 2] }
   expect_to_ask(empty(rupees), "₹.500", "500", "0.500")
   expect_to_ask(empty(rupees), "-₹.50", "-50", "-0.50")
@@ -29,7 +29,7 @@ test "a dot right after the prefix is in doubt whichever way the sign is written
   expect shown(pasted("$(.50)")) == "-$.50|"
 }
 
-test "no other dot near a prefix is in doubt" {
+test "a dot is the point unless it touches a prefix that could take one" {
   expect shown(pasted(each(".50", "$ .50"))) == "$.50|"
   expect shown(pasted("$0.50")) == "$0.50|"
   expect pasted("Rs.500", Format { prefix: "Rs." }).value() == amount("500.00")
@@ -50,7 +50,7 @@ test "a dot right after the prefix still asks if no digit stays in the entry" {
   expect_to_ask(field, "$.50", "50", "0.50")
 }
 
-test "beside other digits, any other dot near the prefix is still the point" {
+test "beside other digits, a dot that can't belong to the prefix is still the point" {
   (prefix, text) = each(("$", ".50"), ("$", "$ .50"), ("Rs.", "Rs..50"))
   var field = typed("5", Options { format: Format { prefix } })
   field.paste(text)

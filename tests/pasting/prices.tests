@@ -37,7 +37,7 @@ test "beside other digits, a dash in place of the cents has no readings" {
   expect field.paste("100.-") fails :not_a_number
 }
 
-test "no other sign near a point is in doubt" {
+test "brackets, or a minus after a digit or the suffix, never stand for the cents" {
   expect shown(pasted(each("(100,)", "(100, €)", "100, €-"), german)) == "-100,| €"
   expect shown(pasted("100,0-", german)) == "-100,0| €"
   expect shown(pasted("100 kr.-", Format { suffix: " kr." })) == "-100| kr."
@@ -54,7 +54,7 @@ test "a minus after a suffix that ends in a dash gives both the price and the ne
   expect pasted("1,250,--", kroner, 0) fails :not_a_number
 }
 
-test "no other sign beside a suffix that ends in a dash is in doubt" {
+test "a sign isn't in doubt unless it's a minus after the suffix's dash" {
   (text, expected) = each(
     ("1250,-", "1.250|,-"),
     ("-1250,-", "-1.250|,-"),

@@ -76,7 +76,7 @@ fn value_after_picking(take field: Field, reading: Amount) -> Amount? {
   field.value()
 }
 
-test "any part of a field's text that's cut and pasted back leaves the same number" {
+test "text cut outside the affixes and pasted back is refused, or gives or offers the same number" {
   (format, places) = (each(all_formats), each(0, 2, 3, 6))
   for plain in ["1000000", "100500", "-501234", "1234567", "1234.5", "-1034.05", "10034.567"] {
     var field = Field.new(Options { format, places, pads_fraction: false })

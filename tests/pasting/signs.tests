@@ -141,7 +141,7 @@ fn expect_as_with_minus(field: Field, number: Str, format: Format) {
 
       if not suffix.is_empty() { cases.push(("{prefix}{number}{suffix}{gap}-", minus_first)) }
 
-      // A dash in place of the cents has its own tests, above.
+      // A dash in place of the cents is tested in prices.tests.
       if not ".,٫{format.decimal_separator}".chars.any(
         point => number.trim().ends_with("{point}")
       ) {
@@ -153,7 +153,7 @@ fn expect_as_with_minus(field: Field, number: Str, format: Format) {
   }
 }
 
-test "a doubtful number gets the answer that it would with a leading minus" {
+test "brackets or a trailing minus give a doubtful number the answer that a leading minus would" {
   (format, places) = (each(all_formats), each(0, 2, 3))
   for field in fields_to_paste_into(Options { format, places }) {
     for number in "0 007 .50 ,500 5. 0,500 1,500 1.500 1.234, 1000,000 1.5000 5k .".words() {
@@ -162,7 +162,7 @@ test "a doubtful number gets the answer that it would with a leading minus" {
   }
 }
 
-test "any number gets the answer that it would with a leading minus" (
+test "brackets or a trailing minus give any number the answer that a leading minus would" (
   written: WrittenNumber,
   choices: (u8, u8),
 ) {

@@ -17,7 +17,7 @@ test "a picked reading loses spare zeros, but is never rounded" {
   expect shown(field) == "-1.50|"
 }
 
-test "a paste loses spare zeros after the entry's point too" {
+test "a paste loses spare zeros after the entry's own point" {
   (keys, text) = each(("12.|", "500"), ("12.5|", "000"), ("12.|00", "500"))
   expect shown(pasted(text, into: keys)) == "$12.50|"
 }
