@@ -41,6 +41,12 @@ pub fn typed(keys: Str, options: Options = Options {}) -> Field {
   field
 }
 
+pub fn loaded(number: Str, options: Options = Options { format: dollars }) -> Field {
+  var field = Field.new(options)
+  field.set_value(amount(number))
+  field
+}
+
 // Returns a new field that has been given the keys of `into`, and then the paste.
 pub fn pasted(text: Str, format: Format = dollars, places: Size = 2, into: Str = "") -> Field {
   var field = typed(into, Options { format, places })

@@ -29,3 +29,22 @@ test "speeds that make no sense are refused" {
   expect Field.new(Options { speeds: [bad] }) fails :bad_speeds
   expect Field.new(Options { speeds: [good, good] }) fails :bad_speeds
 }
+
+test "each refusal of the options says what was wrong" {
+  (options, message) = each(
+    (Options { min: "2", max: "1" }, "min is above max"),
+    (Options { max: "1,000" }, `"1,000" isn't a plain number, such as -1000.5`),
+    (Options { min: "0.001" }, "0.001 has more decimal places than the field"),
+    (Options { step: "0" }, "the step isn't above 0"),
+    (
+      Options { speeds: [Speed { after: 0s, interval: 1s }] },
+      "speeds have to be in order, with times and steps above 0",
+    ),
+    (
+      Options { format: Format { group_separator: '.', group_sizes: each<List<Int>>([3], []) } },
+      "the decimal and group separators are the same",
+    ),
+  )
+
+  expect Field.new(options) fails problem and "{problem}" == message
+}

@@ -1,5 +1,5 @@
 import numberfield { Field, Format, Motion, Options }
-import ./helpers { amount, dollars, french, german, in_script, indian, shown, swiss, typed }
+import ./helpers { amount, dollars, empty, french, german, in_script, indian, shown, swiss, typed }
 
 test "separators and affixes appear around the caret" {
   var field = Field.new(Options { format: dollars }), seen: List<Text> = [shown(field)]
@@ -131,4 +131,32 @@ test "on any keyboard, a typed number keeps its point, unless that key is what g
       }
     }
   }
+}
+
+test "each refusal of a key or a paste says what was wrong" {
+  var field = empty(), messages = List<Text>()
+  for key in "x1-..234".chars {
+    field.type_key(key) catch refusal { messages.push("{refusal}") }
+  }
+
+  field.paste("five") catch refusal { messages.push("{refusal}") }
+  expect shown(field) == "$1.23|"
+  expect messages == [
+    "that key isn't part of a number",
+    "a minus sign can only come first",
+    "there's already a decimal separator",
+    "that would be too many decimal places",
+    "that isn't a number",
+  ]
+}
+
+test "a click inside the prefix or a separator lands beside a symbol, and edits go on from there" {
+  var field = typed("-1234", Options { format: swiss })
+  field.select(2, 2)
+  expect shown(field) == "CHF |-1’234"
+  field.select(7, 7)
+  expect shown(field) == "CHF -1|’234"
+  field.delete(:end)
+  expect shown(field) == "CHF -1|"
+  expect field.undo() and shown(field) == "CHF -1|’234"
 }

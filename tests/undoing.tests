@@ -1,13 +1,9 @@
 import numberfield { Field, Options }
-import ./helpers { amount, at, dollars, expect_to_ask, german, shown, tick_regularly, typed }
+import ./helpers {
+  amount, at, dollars, expect_to_ask, german, loaded, shown, tick_regularly, typed,
+}
 
 const price = Options { format: dollars }
-
-fn loaded(number: Str, options: Options = price) -> Field {
-  var field = Field.new(options)
-  field.set_value(amount(number))
-  field
-}
 
 fn type_keys(edit field: Field, keys: Str) {
   for key in keys.chars { field.type_key(key) }
@@ -191,6 +187,16 @@ test "one undo takes back a whole hold, on a slow machine as on a fast one" {
   tick_regularly(edit field, each(16ms, 1m), 3.9s)
   field.release(at(3.9s))
   expect shown(field) == "$242.00|" and undos(field) == ["$10.00|"]
+}
+
+test "a commit during a hold drops the steps that were due, and a revert goes back to it" {
+  var field = loaded("10")
+  field.press(:up, at(0s))
+  expect field.commit() == :accepted(amount("11.00"))
+  field.release(at(1s))
+  expect shown(field) == "$11.00|"
+  expect field.undo() and shown(field) == "$10.00|"
+  expect field.revert() and shown(field) == "$11.00|"
 }
 
 test "undo ends a hold with no more steps" {

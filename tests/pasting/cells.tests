@@ -81,3 +81,8 @@ test "an amount that's pasted with the cells around it is never taken as negativ
     expect (text, view.value?.units.sign() == -1) == (text, false)
   }
 }
+
+test "beside a plus or inside brackets, a break is just a space" {
+  expect shown(pasted("+\t5")) == "$5|"
+  expect shown(pasted(each("(\t5)", "(5\r\n)"))) == "-$5|"
+}

@@ -1,6 +1,6 @@
 // Which number a paste's digits and marks are read as, and which pastes have two readings or none.
 
-import numberfield { Field, Options, Refusal }
+import numberfield { Field, Format, Options, Refusal }
 import ../helpers {
   FormatIndex, Places, ambiguous, amount, chinese, dollars, empty, expect_to_ask, formats, french,
   german, grouped, paste_and_pick_whole, pasted, shown, typed,
@@ -125,4 +125,10 @@ test "a whole number that has lost any of its group separators is never taken fo
   }
 
   expect (text, taken) == (text, value.with_places(places))
+}
+
+test "a full-width point can be pasted only where it's the decimal separator" {
+  expect shown(pasted("１２.５０")) == "$12.50|"
+  expect pasted("１２．５０") fails :not_a_number
+  expect shown(pasted("１２．５０", Format { ..dollars, decimal_separator: '．' })) == "$12．50|"
 }

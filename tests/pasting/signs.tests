@@ -3,7 +3,7 @@
 import numberfield { Field, Format, Options, View }
 import ../helpers {
   Answer, all_formats, ambiguous, amount, answer, dollars, empty, fields_to_paste_into, german,
-  pasted, shown, typed,
+  loaded, pasted, shown, typed,
 }
 import ./model { WrittenNumber }
 
@@ -101,8 +101,7 @@ test "a minus after the number can only be pasted at the start, and can't be typ
 
 // A field that was loaded with -5, and dragged over from before the prefix to the end.
 fn with_minus_unselected() -> Field {
-  var field = empty()
-  field.set_value(amount("-5"))
+  var field = loaded("-5")
   field.select(1, field.view().text.size)
   field
 }
@@ -124,6 +123,14 @@ test "a paste with no sign still asks after the entry's minus, and other text is
   expect field.paste("1.500") fails refusal and refusal == ambiguous("1500", "1.500")
   field.paste_amount(amount("1500"))
   expect shown(field) == "-$1,500|"
+}
+
+test "nothing can be pasted before the entry's minus" {
+  var field = loaded("-5")
+  field.move(:start)
+  before = field.view()
+  expect field.paste(each("7", "+7", "(7)")) fails :misplaced_minus
+  expect field.view() == before and shown(field) == "|-$5.00"
 }
 
 // Writes a number in each of a ledger's ways, and compares the answers with a leading minus's.

@@ -22,6 +22,13 @@ test "a paste loses spare zeros after the entry's own point" {
   expect shown(pasted(text, into: keys)) == "$12.50|"
 }
 
+test "a picked reading loses spare zeros after the entry's own point, but no other digit" {
+  var field = typed("12.", Options { format: dollars })
+  expect field.paste_amount(amount("501")) fails :too_many_places
+  field.paste_amount(amount("500"))
+  expect shown(field) == "$12.50|"
+}
+
 test "no zero is dropped if another digit would still be beyond the places" {
   (keys, text) = each(("12.|", "501"), ("12.|34", "500"), ("12.|4", "50"))
   expect pasted(text, into: keys) fails :too_many_places
@@ -41,6 +48,15 @@ test "with no places, zeros and their point aren't dropped before more digits" {
     places: 0,
     into: each("1|2", "1|0", "|2"),
   ) fails :too_many_places
+}
+
+test "with no places, a picked reading's zeros aren't dropped before more digits" {
+  var field = typed("1|2", Options { format: dollars, places: 0 })
+  expect field.paste_amount(amount("5.0")) fails :too_many_places
+}
+
+test "with no places, zeros and their point are dropped anywhere in a number that's 0" {
+  expect shown(pasted(".00", places: 0, into: "0|0")) == "$0|0"
 }
 
 test "with no places, a point that ends a paste is dropped wherever it goes" {
