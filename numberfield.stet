@@ -14,9 +14,10 @@ import ./src/layout { lay_out, offset_keeps_digits }
 import ./src/meaning { digits_in }
 import ./src/options { is_range_of, is_step_of, range_of, step_of }
 import ./src/pace { Pace }
-import ./src/paste { has_minus, has_plus, has_sign, has_two_signs, read_paste }
+import ./src/paste { read_paste }
 import ./src/range { Range }
 import ./src/refusal
+import ./src/signs { has_minus, has_plus, has_sign, has_two_signs }
 
 pub type Amount = amount.Amount
 pub type Format = format.Format

@@ -43,17 +43,6 @@ pub spec fn is_all_digits(text: [u8]) -> Bool {
   every byte in text { '0' <= byte <= '9' }
 }
 
-// The signs in pasted text. A pair of brackets is counted by its first.
-pub spec fn signs_in(text: [Char]) -> [Char] { text.filter(c => counts_as_sign(c)) }
-
-pub spec fn minuses_in(text: [Char]) -> Int { signs_in(text).count(c => c != '+') }
-
-pub spec fn pluses_in(text: [Char]) -> Int { signs_in(text).size - minuses_in(text) }
-
-pub spec fn counts_as_sign(c: Char) -> Bool {
-  c is '+' | '(' | '-' | '\u{2212}' | '\u{2013}' | '\u{ff0d}'
-}
-
 pub proof fn made_of_parts(text: [u8], sign: [u8], whole: [u8], point: [u8], fraction: [u8]) {
   require text == sign + whole + point + fraction, is_all_digits(whole), is_all_digits(fraction)
   require sign == [] or sign == ['-'], point == ['.'] or (point == [] and fraction == [])

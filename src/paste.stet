@@ -3,8 +3,11 @@
 import unicode
 import ./amount { Amount }
 import ./format { Format, is_group_space }
-import ./meaning { counts_as_sign, minuses_in, places_in, pluses_in, signs_in, units_in }
+import ./meaning { places_in, units_in }
 import ./refusal { Refusal }
+import ./signs {
+  counts_as_sign, has_minus, has_no_sign_for_separator, has_plus, has_sign, has_two_signs, signs_in,
+}
 import ./wrapping { unwrap, without_hints }
 
 // A number as it was written: runs of ASCII digits, which may be empty, with a mark between each
@@ -53,35 +56,6 @@ pub fn read_paste(
   }
 
   numeral.read(format, places, is_beside_digits)
-}
-
-// The text has two signs more than the field's own affixes account for.
-pub spec fn has_two_signs(text: Str, format: Format) -> Bool {
-  has_no_sign_for_separator(format)
-    and signs_in(text.char_list()).size
-      >= signs_in(format.prefix.char_list()).size + signs_in(format.suffix.char_list()).size + 2
-}
-
-// The text has a minus or a bracket, anywhere, that the field's own affixes don't account for.
-pub spec fn has_minus(text: Str, format: Format) -> Bool {
-  has_no_sign_for_separator(format)
-    and minuses_in(text.char_list())
-      > minuses_in(format.prefix.char_list()) + minuses_in(format.suffix.char_list())
-}
-
-// The same for a plus.
-pub spec fn has_plus(text: Str, format: Format) -> Bool {
-  has_no_sign_for_separator(format)
-    and pluses_in(text.char_list())
-      > pluses_in(format.prefix.char_list()) + pluses_in(format.suffix.char_list())
-}
-
-pub spec fn has_sign(text: Str, format: Format) -> Bool {
-  has_plus(text, format) or has_minus(text, format)
-}
-
-spec fn has_no_sign_for_separator(format: Format) -> Bool {
-  not counts_as_sign(format.decimal_separator) and not counts_as_sign(format.group_separator)
 }
 
 fn Numeral.read(self, format: Format, places: Size, is_beside_digits: Bool) -> Text fails Refusal {

@@ -2,7 +2,7 @@
 
 import unicode
 import ./format { is_minus, is_sign }
-import ./meaning { minuses_in, pluses_in, signs_in }
+import ./signs { minuses_in, pluses_in, signs_in }
 
 // A dash is a minus after the number.
 pub table Sign | is_negative: Bool {
