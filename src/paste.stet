@@ -8,28 +8,20 @@ import ./refusal { Refusal }
 import ./signs {
   counts_as_sign, has_minus, has_no_sign_for_separator, has_plus, has_sign, has_two_signs, signs_in,
 }
-import ./wrapping { unwrap, without_hints }
+import ./wrapping { Sign, unwrap, without_hints }
 
 // A number as it was written: runs of ASCII digits, which may be empty, with a mark between each
 // two.
 type Numeral {
-  sign: Text,
+  sign: Sign,
   runs: List<Text>,
   marks: List<Char>,
 
-  // It has a sign of its own. That may be a plus, for which `sign` is empty.
-  is_signed: Bool,
-
   // It starts with a dot that may belong to the prefix, as in "Rs.500".
   has_prefix_dot: Bool,
-
-  // Its minus comes after it, with no suffix between them.
-  ends_in_dash: Bool,
-
-  // Its minus comes after a suffix that ends in a dash, as in "100,--".
-  has_second_dash: Bool,
 } where runs.size == marks.size + 1 and (not has_prefix_dot or runs[0].is_empty())
   claim every run in @runs { not run.has('-') }
+  claim if @sign is :minus_or_cents { @runs[@marks.size].is_empty() }
 
 // Returns the symbols of the text's only plausible reading. They keep their zeros, since "000" may
 // be going into the middle of an entry. Beside digits, the text may be a piece of a longer number.
@@ -50,7 +42,7 @@ pub fn read_paste(
   numeral = scan(text, format) else fail :not_a_number
 
   // The entry's minus would override the paste's own sign, or that of a reading that's picked.
-  if numeral.is_signed and is_beside_minus {
+  if numeral.sign is not :unsigned and is_beside_minus {
     _ = numeral.read(format, places, is_beside_digits) catch :ambiguous(_, _) {}
     fail :misplaced_minus
   }
@@ -60,40 +52,40 @@ pub fn read_paste(
 
 fn Numeral.read(self, format: Format, places: Size, is_beside_digits: Bool) -> Text fails Refusal {
   // The sign is kept, and another among the digits is refused.
-  claim if succeeds { result.starts_with(@sign) }
-  claim if succeeds and @sign == "" { not result.starts_with("-") }
+  claim if succeeds { result.starts_with(@sign.symbol) }
+  claim if succeeds and @sign.symbol == "" { not result.starts_with("-") }
   claim succeeds or fails :not_a_number or fails :ambiguous(_, _)
   claim if has_no_sign_for_separator(format) and signs_in(@marks).size > 0 { fails :not_a_number }
 
   // Nobody's "1.234" or "1,234" is silently taken for a thousand times more or less. The one
   // exception is this field's own group separator, if the field has no room for three places.
   claim if @could_be_thousands() and (places >= 3 or @marks[0] != format.group_separator) {
-    if @has_second_dash { fails :not_a_number } else { fails :ambiguous(_, _) }
+    if @sign is :minus_or_suffix { fails :not_a_number } else { fails :ambiguous(_, _) }
   }
 
   // Nor is it ever taken for a fraction, in any field.
   claim if @could_be_thousands() and succeeds {
-    result.bytes == @sign.bytes + @runs[0].bytes + @runs[1].bytes
+    result.bytes == @sign.symbol.bytes + @runs[0].bytes + @runs[1].bytes
   }
 
   // However many digits there are, the field's own group separator isn't taken for a point unasked.
   claim if @could_be_own_thousands(format) and succeeds {
-    result.bytes == @sign.bytes + @runs[0].bytes + @runs[1].bytes
+    result.bytes == @sign.symbol.bytes + @runs[0].bytes + @runs[1].bytes
   }
 
   // If that refuses a paste by itself, both readings are offered, each with the paste's sign.
   claim if @could_be_own_thousands(format) and @marks[0] is '.' | ',' and not is_beside_digits {
-    all_digits = @sign.bytes + @runs[0].bytes + @runs[1].bytes
-    with_point = @sign.bytes + @runs[0].bytes + ['.'] + @runs[1].bytes
+    all_digits = @sign.symbol.bytes + @runs[0].bytes + @runs[1].bytes
+    with_point = @sign.symbol.bytes + @runs[0].bytes + ['.'] + @runs[1].bytes
     succeeds
-      or @has_second_dash
+      or @sign is :minus_or_suffix
       or (fails :ambiguous(whole, fraction)
         and is_amount_in(whole, all_digits)
         and is_amount_in(fraction, with_point))
   }
 
   // What may be a price is never taken for a debt unasked, and any offer has both signs.
-  claim if @has_second_dash or @has_dash_for_cents() {
+  claim if @sign.may_be_price {
     fails :not_a_number
       or (fails :ambiguous(price, debt)
         and price.units.value() >= 0
@@ -114,30 +106,26 @@ fn Numeral.read(self, format: Format, places: Size, is_beside_digits: Bool) -> T
   would_be_reshaped =
     @runs[0].starts_with("0") or @runs[0].is_empty() or @runs[@marks.size].is_empty()
   can_be_picked = not (is_beside_digits and would_be_reshaped)
-  may_be_price = @has_second_dash or @has_dash_for_cents()
 
   // With both its digits and its sign in doubt, it has too many readings to offer.
   reading = @read_alone(format, places) catch refusal {
-    fail if can_be_picked and not may_be_price { refusal } else { Refusal.not_a_number }
+    fail if can_be_picked and not @sign.may_be_price { refusal } else { Refusal.not_a_number }
   }
 
-  if may_be_price {
+  if @sign.may_be_price {
     fail if can_be_picked { doubt_about_sign(reading) } else { Refusal.not_a_number }
   }
 
   reading
 }
 
-// "100,-" may be a price with no cents, and not a negative amount.
-fn Numeral.has_dash_for_cents(self) -> Bool { @ends_in_dash and @runs[@marks.size].is_empty() }
-
 fn Numeral.read_alone(self, format: Format, places: Size) -> Text fails Refusal {
   reading = @only_reading(format, places)
   if @has_prefix_dot { fail @doubt_about(reading) }
 
   // A point with no digit after it may be a full stop or a list's comma, so it settles no doubt.
-  // Before a dash, though, it can only be the point.
-  if reading.ends_with(".") and not @has_dash_for_cents() {
+  // Before a minus for the cents, though, it can only be the point.
+  if reading.ends_with(".") and @sign is not :minus_or_cents {
     _ = @without_last_mark().only_reading(format, places)
   }
 
@@ -167,7 +155,7 @@ fn Numeral.only_reading(self, format: Format, places: Size) -> Text fails Refusa
 
 // Offers all of the digits as a whole number, and then the fraction.
 fn Numeral.doubt_about(self, fraction: Str) -> Refusal {
-  :ambiguous(amount_of(@sign + @runs.join("")), amount_of(fraction))
+  :ambiguous(amount_of(@sign.symbol + @runs.join("")), amount_of(fraction))
 }
 
 // Offers the positive number, and then the negative one.
@@ -202,9 +190,9 @@ spec fn is_amount_in(amount: Amount, text: [u8]) -> Bool {
 fn scan(text: Str, format: Format) -> Numeral? {
   claim if result is some(numeral) and signs_in(numeral.marks).size == 0 {
     not has_two_signs(text, format)
-      and (numeral.sign == "-" or not has_minus(text, format))
-      and (numeral.sign == "" or not has_plus(text, format))
-      and (numeral.is_signed or not has_sign(text, format))
+      and (numeral.sign.symbol == "-" or not has_minus(text, format))
+      and (numeral.sign.symbol == "" or not has_plus(text, format))
+      and (numeral.sign is not :unsigned or not has_sign(text, format))
   }
 
   chars = without_hints(text)
@@ -223,16 +211,7 @@ fn scan(text: Str, format: Format) -> Numeral? {
   }
 
   if runs.all(run => run.is_empty()) { return none }
-  sign = if bare.sign.is_negative { "-" } else { "" }
-  Numeral {
-    sign,
-    runs,
-    marks,
-    is_signed: bare.sign is not :unsigned,
-    has_prefix_dot: bare.has_prefix_dot,
-    ends_in_dash: bare.ends_in_dash,
-    has_second_dash: bare.has_second_dash,
-  }
+  Numeral { sign: bare.sign, runs, marks, has_prefix_dot: bare.has_prefix_dot }
 }
 
 proof fn no_sign_is_a_digit(c: Char) {
@@ -245,7 +224,7 @@ proof fn no_sign_is_a_digit(c: Char) {
 
 // Reads every mark as a group separator.
 fn Numeral.as_whole(self, format: Format) -> Text? {
-  if is_whole_part(@runs, @marks, format) { @sign + @runs.join("") } else { none }
+  if is_whole_part(@runs, @marks, format) { @sign.symbol + @runs.join("") } else { none }
 }
 
 // Reads the last mark as the decimal separator.
@@ -258,7 +237,7 @@ fn Numeral.as_fraction(self, format: Format) -> Text? {
 
   // Where commas group, ",500" is likelier to be the end of a longer number than a half.
   if point == format.group_separator and groups[0].is_empty() { return none }
-  "{@sign}{groups.join("")}.{fraction}"
+  "{@sign.symbol}{groups.join("")}.{fraction}"
 }
 
 // "1,234" isn't plausibly a fraction in a field that writes 1234 just so, and has only two places.

@@ -4,22 +4,24 @@ import unicode
 import ./format { is_minus, is_sign }
 import ./signs { minuses_in, pluses_in, signs_in }
 
-// A dash is a minus after the number.
-pub table Sign | is_negative: Bool {
-  unsigned     | false
-  plus         | false
-  minus        | true
-  brackets     | true
-  dash         | true
+// All that a paste says about its sign. Each reading of the paste starts with the `symbol`.
+pub table Sign    | symbol: Str | may_be_price: Bool {
+  unsigned        | ""          | false
+  plus            | ""          | false
+
+  // "-5", "5-" or "(5)".
+  minus           | "-"         | false
+
+  // "100,-", whose minus may stand for the cents.
+  minus_or_cents  | "-"         | true
+
+  // "100,--" where the suffix is ",-", so that the last minus may be more of the suffix.
+  minus_or_suffix | "-"         | true
 }
 
-pub data Bare {
-  sign: Sign,
-  body: [Char],
-  has_prefix_dot: Bool,
-  ends_in_dash: Bool,
-  has_second_dash: Bool,
-}
+// `has_prefix_dot` says that the body starts with a dot that may belong to the prefix, as in
+// "Rs.5".
+pub data Bare { sign: Sign, body: [Char], has_prefix_dot: Bool }
 
 // Any other affix or sign is left in the body, to be refused, because it may change the meaning, as
 // in "5k", "(-5)" or another currency. Returns none if the minus belongs to another cell or line.
@@ -33,7 +35,7 @@ pub fn unwrap(chars: [Char], prefix: [Char], suffix: [Char]) -> Bare? {
   }
 
   claim if result is some(bare) {
-    if bare.sign.is_negative {
+    if bare.sign.symbol == "-" {
       minuses_in(chars) > 0
     } else {
       minuses_in(chars) <= minuses_in(prefix) + minuses_in(suffix) + minuses_in(bare.body)
@@ -44,37 +46,22 @@ pub fn unwrap(chars: [Char], prefix: [Char], suffix: [Char]) -> Bare? {
     pluses_in(chars) <= pluses_in(prefix) + pluses_in(suffix) + pluses_in(bare.body)
   }
 
-  // Each affix is either outside the sign or inside it. Both are inside a plus or a minus that
-  // leads, and the suffix is inside a second dash, even if that makes the text end as it does.
-  sign_leads = chars.first() is some(first) and is_sign(first)
-  has_second_dash = ends_in_second_dash(chars, suffix)
-  suffix_is_last = chars.ends_with(suffix) and not sign_leads and not has_second_dash
+  // There are three layers: the affixes that are outside the sign, the sign, and the other affixes.
   (outer_prefix, inner_prefix) = outer_and_inner(prefix, chars.starts_with(prefix))
-  (outer_suffix, inner_suffix) = outer_and_inner(suffix, suffix_is_last)
+  (outer_suffix, inner_suffix) = outer_and_inner(suffix, is_suffix_outermost(chars, suffix))
   signed = without_affixes(chars, outer_prefix, outer_suffix)
-  (sign, inside) = split_sign(signed)
+  (sign, inside) = try split_sign(signed, inner_suffix)
   body = without_affixes(inside, inner_prefix, inner_suffix)
 
-  // A dash in another cell or on another line is how a spreadsheet shows a zero.
-  if from_minus_to_number(signed, sign, body).any(is_break) { return none }
-
   after_prefix = chars.strip_prefix(prefix) else inside.strip_prefix(prefix)
-  Bare {
-    sign,
-    body,
-    has_prefix_dot: could_take_dot(prefix) and after_prefix?.first() == '.',
-    ends_in_dash: sign is :dash and (inner_suffix.is_empty() or not inside.ends_with(inner_suffix)),
-    has_second_dash,
-  }
+  Bare { sign, body, has_prefix_dot: could_take_dot(prefix) and after_prefix?.first() == '.' }
 }
 
-// The suffix ends in a dash, and a minus follows it.
-fn ends_in_second_dash(chars: [Char], suffix: [Char]) -> Bool {
-  suffix.last() is some(dash)
-    and is_minus(dash)
-    and chars.last() is some(last)
-    and is_minus(last)
-    and trimmed(chars[..chars.size - 1]).ends_with(suffix)
+// A sign that can be outermost is, so with the suffix "-", "5--" is 5, the suffix and then a minus.
+fn is_suffix_outermost(chars: [Char], suffix: [Char]) -> Bool {
+  if suffix.is_empty() or not chars.ends_with(suffix) { return false }
+  (rest, last) = (chars[..chars.size - 1], chars[chars.size - 1])
+  not is_sign(chars[0]) and not (is_minus(last) and trimmed_end(rest).ends_with(suffix))
 }
 
 fn outer_and_inner(affix: [Char], is_outside: Bool) -> ([Char], [Char]) {
@@ -96,32 +83,53 @@ fn without_affixes(chars: [Char], prefix: [Char], suffix: [Char]) -> [Char] {
   trimmed(inside)
 }
 
-// Returns the outermost sign, and what it applies to.
-fn split_sign(chars: [Char]) -> (Sign, [Char]) {
-  claim signs_in(chars).size <= signs_in(result.1).size + 1
-  claim minuses_in(chars) == minuses_in(result.1) + if result.0.is_negative { 1 } else { 0 }
-  claim if result.0 is not :plus { pluses_in(chars) == pluses_in(result.1) }
+// Returns the outermost sign, and what it applies to, which may still end in the suffix. Returns
+// none if a break parts a minus from the number, since a spreadsheet shows a zero as a lone minus.
+fn split_sign(chars: [Char], suffix: [Char]) -> (Sign, [Char])? {
+  from chars
+
+  claim if result is some((sign, inside)) {
+    signs_in(chars).size <= signs_in(inside).size + 1
+      and minuses_in(chars) == minuses_in(inside) + (if sign.symbol == "-" { 1 } else { 0 })
+      and (sign is :plus or pluses_in(chars) == pluses_in(inside))
+  }
 
   first = chars.first() else return (:unsigned, chars)
   if first == '+' { return (:plus, trimmed(chars[1..])) }
-  if is_minus(first) { return (:minus, trimmed(chars[1..])) }
+  if is_minus(first) { return split_leading_minus(chars[1..]) }
 
   (rest, last) = (chars[..chars.size - 1], chars[chars.size - 1])
-  if first == '(' and last == ')' { return (:brackets, trimmed(rest[1..])) }
-  if is_minus(last) { return (:dash, trimmed(rest)) }
+  if first == '(' and last == ')' { return (:minus, trimmed(rest[1..])) }
+  if is_minus(last) { return split_trailing_minus(rest, suffix) }
   (:unsigned, chars)
 }
 
-// Returns the minus, and all that parts it from the number. A suffix such as "m2" has a digit of
-// its own, so a dash is measured from the end of the body.
-fn from_minus_to_number(signed: [Char], sign: Sign, body: [Char]) -> [Char] {
-  from signed
+// Takes what follows the minus. A prefix has no digit, so the number starts at the
+// first one.
+fn split_leading_minus(chars: [Char]) -> (Sign, [Char])? {
+  gap = chars[..chars.find_where(c => unicode.is_digit(c)) else chars.size]
+  if gap.any(is_break) { return none }
+  (:minus, trimmed(chars))
+}
 
-  match sign {
-    :minus => signed[..signed.find_where(c => unicode.is_digit(c)) else signed.size]
-    :dash => signed[body.size..]
-    :unsigned | :plus | :brackets => signed[..0]
+// Takes what comes before the minus. A suffix such as "m2" has a digit of its own,
+// so the number ends where the suffix and the spaces begin.
+fn split_trailing_minus(chars: [Char], suffix: [Char]) -> (Sign, [Char])? {
+  from chars
+
+  inside = trimmed_end(chars)
+  number = trimmed_end(inside.strip_suffix(suffix) else inside)
+  gap = chars[number.size..]
+  if gap.any(is_break) { return none }
+
+  has_suffix = number.size < inside.size
+  sign: Sign = match inside.last() {
+    some(last) if has_suffix and is_minus(last) => :minus_or_suffix
+    some(last) if not has_suffix and not unicode.is_digit(last) => :minus_or_cents
+    else => :minus
   }
+
+  (sign, inside)
 }
 
 fn is_break(c: Char) -> Bool { c is '\t'..='\r' | '\u{85}' | '\u{2028}' | '\u{2029}' }
@@ -131,6 +139,13 @@ fn trimmed(chars: [Char]) -> [Char] {
 
   var rest = chars
   while rest.first() is some(c) and c.is_space() { rest = rest[1..] }
+  trimmed_end(rest)
+}
+
+fn trimmed_end(chars: [Char]) -> [Char] {
+  claim signs_in(result) == signs_in(chars)
+
+  var rest = chars
   while rest.last() is some(c) and c.is_space() { rest = rest[..rest.size - 1] }
   rest
 }
