@@ -158,20 +158,20 @@ pub fn Field.paste(edit self, text: Str) fails Refusal {
   }
 
   // Dropping zeros never changes the number.
-  claim if reading_for(before, text, @format) returns symbols {
+  claim if read_paste(text, @format, before) returns symbols {
     if succeeds { @entry.has_number_after_pasting(before, symbols) }
   }
 
   // The range neither picks a reading nor blocks one.
-  claim if reading_for(before, text, @format) fails refusal { fails refusal }
-  claim if reading_for(before, text, @format) returns symbols {
+  claim if read_paste(text, @format, before) fails refusal { fails refusal }
+  claim if read_paste(text, @format, before) returns symbols {
     if before.has_room_for(symbols) { succeeds and @entry.is_after_inserting(before, symbols) }
   }
 
   claim if fails { identical(self, old self) }
   claim @has_recorded(old self, :single)
 
-  @paste_symbols(reading_for(@entry, text, @format))
+  @paste_symbols(read_paste(text, @format, @entry))
 }
 
 // Pastes a number whose meaning is known, such as the reading that the user picked.
@@ -513,10 +513,6 @@ spec fn Field.has_only_ended_run_if_moved(self, before: Field) -> Bool {
 // Nothing is left of any earlier entry.
 spec fn Field.is_just_loaded(self) -> Bool {
   @history.past.is_empty() and @history.future.is_empty() and @settled == @entry and @hold is none
-}
-
-fn reading_for(entry: Entry, text: Str, format: Format) -> Text fails Refusal {
-  read_paste(text, format, entry.places, entry.has_unselected_digit(), entry.has_unselected_minus())
 }
 
 fn Field.paste_symbols(edit self, symbols: Str) fails Refusal {

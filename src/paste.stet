@@ -1,91 +1,84 @@
-// Works out which number some pasted text means. It may have been written in any country.
+// Judges which number some pasted text means. It may have been written in any country.
+//
+// The text is split into a Numeral. `readings_of` then says what its digits could mean wherever
+// they went, and `judge` takes that, asks about it or refuses it, by the sign and the rest of the
+// entry. Whether the number fits is left to Entry.paste.
 
-import unicode
 import ./amount { Amount }
-import ./format { Format, is_group_space }
-import ./meaning { places_in, units_in }
+import ./entry { Entry }
+import ./format { Format }
+import ./grouping { is_own_grouping }
+import ./meaning { digits_in, places_in, units_in }
+import ./numeral { Numeral, scan }
 import ./refusal { Refusal }
-import ./signs {
-  counts_as_sign, has_minus, has_no_sign_for_separator, has_plus, has_sign, has_two_signs, signs_in,
-}
-import ./wrapping { Sign, unwrap, without_hints }
+import ./signs { has_minus, has_no_sign_for_separator, has_plus, has_sign, has_two_signs, signs_in }
 
-// A number as it was written: runs of ASCII digits, which may be empty, with a mark between each
-// two.
-type Numeral {
-  sign: Sign,
-  runs: List<Text>,
-  marks: List<Char>,
+// Where there are two, the first is a whole number and the second has a fraction.
+type Readings = one(Text) | two(Text, Text)
 
-  // It starts with a dot that may belong to the prefix, as in "Rs.500".
-  has_prefix_dot: Bool,
-} where runs.size == marks.size + 1 and (not has_prefix_dot or runs[0].is_empty())
-  claim every run in @runs { not run.has('-') }
-  claim if @sign is :minus_or_cents { @runs[@marks.size].is_empty() }
-
-// Returns the symbols of the text's only plausible reading. They keep their zeros, since "000" may
-// be going into the middle of an entry. Beside digits, the text may be a piece of a longer number.
-pub fn read_paste(
-  text: Str,
-  format: Format,
-  places: Size,
-  is_beside_digits: Bool,
-  is_beside_minus: Bool,
-) -> Text fails Refusal {
+// Returns the symbols of the text's only plausible reading, in place of the entry's selection. They
+// keep their zeros, since "000" may be going into the middle of the entry.
+pub fn read_paste(text: Str, format: Format, entry: Entry) -> Text fails Refusal {
   claim if has_two_signs(text, format) { fails :not_a_number }
   claim if has_minus(text, format) and succeeds { result.starts_with("-") }
   claim if has_plus(text, format) and succeeds { not result.starts_with("-") }
-  claim if has_sign(text, format) and is_beside_minus {
+  claim if has_sign(text, format) and (entry.head() + entry.tail()).starts_with("-") {
     fails :misplaced_minus or fails :not_a_number
   }
 
   numeral = scan(text, format) else fail :not_a_number
-
-  // The entry's minus would override the paste's own sign, or that of a reading that's picked.
-  if numeral.sign is not :unsigned and is_beside_minus {
-    _ = numeral.read(format, places, is_beside_digits) catch :ambiguous(_, _) {}
-    fail :misplaced_minus
-  }
-
-  numeral.read(format, places, is_beside_digits)
+  judge(numeral, format, entry)
 }
 
-fn Numeral.read(self, format: Format, places: Size, is_beside_digits: Bool) -> Text fails Refusal {
-  // The sign is kept, and another among the digits is refused.
-  claim if succeeds { result.starts_with(@sign.symbol) }
-  claim if succeeds and @sign.symbol == "" { not result.starts_with("-") }
-  claim succeeds or fails :not_a_number or fails :ambiguous(_, _)
-  claim if has_no_sign_for_separator(format) and signs_in(@marks).size > 0 { fails :not_a_number }
+// The first rule that applies gives the answer.
+fn judge(numeral: Numeral, format: Format, entry: Entry) -> Text fails Refusal {
+  spec sign = numeral.sign
+  spec runs = numeral.runs
+  spec mark = numeral.marks.first()
+  spec rest = entry.head() + entry.tail()
+  spec is_beside_digits = digits_in(rest).size > 0
+  spec is_second_sign = sign is not :unsigned and rest.starts_with("-")
+
+  // The sign is kept, and another among the digits or in the entry is refused.
+  claim if succeeds { result.starts_with(sign.symbol) }
+  claim if succeeds and sign.symbol == "" { not result.starts_with("-") }
+  claim if has_no_sign_for_separator(format) and signs_in(numeral.marks).size > 0 {
+    fails :not_a_number
+  }
+
+  claim if is_second_sign {
+    fails :not_a_number or fails :misplaced_minus
+  } else {
+    succeeds or fails :not_a_number or fails :ambiguous(_, _)
+  }
 
   // Nobody's "1.234" or "1,234" is silently taken for a thousand times more or less. The one
   // exception is this field's own group separator, if the field has no room for three places.
-  claim if @could_be_thousands() and (places >= 3 or @marks[0] != format.group_separator) {
-    if @sign is :minus_or_suffix { fails :not_a_number } else { fails :ambiguous(_, _) }
+  claim if could_be_thousands(numeral) and (entry.places >= 3 or mark != format.group_separator) {
+    if sign.may_be_price { fails :not_a_number } else { is_second_sign or fails :ambiguous(_, _) }
   }
 
-  // Nor is it ever taken for a fraction, in any field.
-  claim if @could_be_thousands() and succeeds {
-    result.bytes == @sign.symbol.bytes + @runs[0].bytes + @runs[1].bytes
-  }
-
-  // However many digits there are, the field's own group separator isn't taken for a point unasked.
-  claim if @could_be_own_thousands(format) and succeeds {
-    result.bytes == @sign.symbol.bytes + @runs[0].bytes + @runs[1].bytes
+  // Nor is it ever taken for a fraction, in any field. And however many digits there are, the
+  // field's own group separator isn't taken for a point unasked.
+  claim if (could_be_thousands(numeral) or could_be_own_thousands(numeral, format)) and succeeds {
+    result.bytes == sign.symbol.bytes + runs[0].bytes + runs[1].bytes
   }
 
   // If that refuses a paste by itself, both readings are offered, each with the paste's sign.
-  claim if @could_be_own_thousands(format) and @marks[0] is '.' | ',' and not is_beside_digits {
-    all_digits = @sign.symbol.bytes + @runs[0].bytes + @runs[1].bytes
-    with_point = @sign.symbol.bytes + @runs[0].bytes + ['.'] + @runs[1].bytes
+  claim if could_be_own_thousands(numeral, format) and mark is some('.' | ',') {
+    all_digits = sign.symbol.bytes + runs[0].bytes + runs[1].bytes
+    with_point = sign.symbol.bytes + runs[0].bytes + ['.'] + runs[1].bytes
     succeeds
-      or @sign is :minus_or_suffix
+      or is_beside_digits
+      or is_second_sign
+      or sign.may_be_price
       or (fails :ambiguous(whole, fraction)
         and is_amount_in(whole, all_digits)
         and is_amount_in(fraction, with_point))
   }
 
   // What may be a price is never taken for a debt unasked, and any offer has both signs.
-  claim if @sign.may_be_price {
+  claim if sign is :minus_or_cents | :minus_or_suffix and not is_second_sign {
     fails :not_a_number
       or (fails :ambiguous(price, debt)
         and price.units.value() >= 0
@@ -94,192 +87,117 @@ fn Numeral.read(self, format: Format, places: Size, is_beside_digits: Bool) -> T
   }
 
   // Beside digits, a dot that may belong to the prefix is neither taken nor asked about.
-  claim if @has_prefix_dot and is_beside_digits { fails :not_a_number }
+  claim if numeral.has_prefix_dot and is_beside_digits { fails :not_a_number }
 
-  // Where commas group, "0,500" may be the end of 100,500, and "2,3" the middle of 12,345.
-  if is_beside_digits and @marks == [format.group_separator] and @as_whole(format) is none {
-    fail :not_a_number
-  }
-
-  // An Amount has no spare leading zero and no point at either end, so picking one would move the
-  // digits beside it.
-  would_be_reshaped =
-    @runs[0].starts_with("0") or @runs[0].is_empty() or @runs[@marks.size].is_empty()
-  can_be_picked = not (is_beside_digits and would_be_reshaped)
+  readings = readings_of(numeral, format, entry.places) else fail :not_a_number
 
   // With both its digits and its sign in doubt, it has too many readings to offer.
-  reading = @read_alone(format, places) catch refusal {
-    fail if can_be_picked and not @sign.may_be_price { refusal } else { Refusal.not_a_number }
+  if readings is :two(_, _) and numeral.sign.may_be_price { fail :not_a_number }
+
+  // Beside digits, it may be a piece of a longer number, which no reading could stand for.
+  if entry.has_unselected_digit() {
+    if could_be_torn(numeral, format) { fail :not_a_number }
+    is_in_doubt = readings is :two(_, _) or numeral.sign.may_be_price
+    if is_in_doubt and not can_be_picked(numeral) { fail :not_a_number }
   }
 
-  if @sign.may_be_price {
-    fail if can_be_picked { doubt_about_sign(reading) } else { Refusal.not_a_number }
+  // The entry's minus would override the paste's own sign, or that of a reading that's picked.
+  if numeral.sign is not :unsigned and entry.has_unselected_minus() { fail :misplaced_minus }
+
+  match take readings {
+    :two(whole, fraction) => fail :ambiguous(amount_of(whole), amount_of(fraction))
+    :one(debt) if numeral.sign.may_be_price => fail price_or_debt(amount_of(debt))
+    :one(reading) => reading
+  }
+}
+
+// Returns what the digits and marks could mean, or none if no notation writes a number that way.
+// The first rule that applies gives the answer.
+fn readings_of(numeral: Numeral, format: Format, places: Size) -> Readings? {
+  // "Rs.500" may be 500 or a half.
+  if numeral.has_prefix_dot {
+    return :two(numeral.without_marks(), try numeral.as_fraction(format))
   }
 
-  reading
-}
+  // The last mark may be one that can only separate groups, or there may be none.
+  fraction = numeral.as_fraction(format) else return :one(try numeral.as_whole(format))
 
-fn Numeral.read_alone(self, format: Format, places: Size) -> Text fails Refusal {
-  reading = @only_reading(format, places)
-  if @has_prefix_dot { fail @doubt_about(reading) }
-
-  // A point with no digit after it may be a full stop or a list's comma, so it settles no doubt.
-  // Before a minus for the cents, though, it can only be the point.
-  if reading.ends_with(".") and @sign is not :minus_or_cents {
-    _ = @without_last_mark().only_reading(format, places)
-  }
-
-  reading
-}
-
-fn Numeral.without_last_mark(self) -> Numeral {
-  require not @marks.is_empty()
-
-  Numeral { ..self, runs: @runs[..@marks.size], marks: @marks[..@marks.size - 1] }
-}
-
-fn Numeral.only_reading(self, format: Format, places: Size) -> Text fails Refusal {
-  match (@as_whole(format), @as_fraction(format)) {
-    (none, none) => fail :not_a_number
-    (some(whole), none) => whole
-    (none, some(fraction)) => {
-      if @could_be_misgrouped(format) { fail @doubt_about(fraction) }
-      fraction
-    }
-    (some(whole), some(fraction)) => {
-      if @is_plainly_whole(format, places) { return whole }
-      fail @doubt_about(fraction)
+  // It may be one that could as well separate groups as start the fraction.
+  if numeral.as_whole(format) is some(whole) {
+    return if is_plainly_whole(numeral, format, places) {
+      :one(whole)
+    } else {
+      :two(whole, fraction)
     }
   }
+
+  // Otherwise it's the point, unless a group separator has been lost.
+  if could_be_misgrouped(numeral, format) { return :two(numeral.without_marks(), fraction) }
+
+  // A point with no digit after it may be a full stop or a list's comma, so "1.234," is in as much
+  // doubt as "1.234". Before a minus for the cents, though, it can only be the point.
+  if fraction.ends_with(".") and numeral.sign is not :minus_or_cents {
+    shorter = numeral.without_last_mark()
+    if shorter.as_fraction(format) is some(other)
+        and not is_plainly_whole(shorter, format, places) {
+      return :two(shorter.without_marks(), other)
+    }
+  }
+
+  :one(fraction)
 }
 
-// Offers all of the digits as a whole number, and then the fraction.
-fn Numeral.doubt_about(self, fraction: Str) -> Refusal {
-  :ambiguous(amount_of(@sign.symbol + @runs.join("")), amount_of(fraction))
+// "1,234" isn't plausibly a fraction in a field that writes 1234 just so, and has only two places.
+fn is_plainly_whole(numeral: Numeral, format: Format, places: Size) -> Bool {
+  is_own_grouping(numeral.runs, numeral.marks, format) and numeral.last_run().size > places
 }
 
-// Offers the positive number, and then the negative one.
-fn doubt_about_sign(reading: Str) -> Refusal {
-  amount = amount_of(reading)
-  price = Amount { ..amount, units: amount.units.abs() }
+// Where commas group, "1000,000" may be a million that lacks a comma. "0,500" can only be a half.
+fn could_be_misgrouped(numeral: Numeral, format: Format) -> Bool {
+  numeral.marks == [format.group_separator]
+    and numeral.runs[1].size >= 3
+    and numeral.runs[0].bytes.any(digit => digit != '0')
+}
+
+// Where commas group, "0,500" may be the end of 100,500, and "2,3" the middle of 12,345.
+fn could_be_torn(numeral: Numeral, format: Format) -> Bool {
+  numeral.marks == [format.group_separator] and numeral.as_whole(format) is none
+}
+
+// An Amount has no spare leading zero and no point at either end, so picking one in place of a
+// numeral that has would move the digits beside it.
+fn can_be_picked(numeral: Numeral) -> Bool {
+  first = numeral.runs[0]
+  not (first.starts_with("0") or first.is_empty() or numeral.last_run().is_empty())
+}
+
+fn price_or_debt(debt: Amount) -> Refusal {
+  price = Amount { ..debt, units: debt.units.abs() }
   :ambiguous(price, Amount { ..price, units: price.units.neg() })
 }
 
+fn amount_of(reading: Str) -> Amount { Amount.read(reading) else panic("a reading has a digit") }
+
+// The rest is only for the claims. It shares nothing with the rules, so one slip can't change both.
+
 // One to three digits that don't start with 0, a point or a comma, and then three digits.
-spec fn Numeral.could_be_thousands(self) -> Bool {
-  @marks.size == 1
-    and @marks[0] is '.' | ','
-    and 1 <= @runs[0].size <= 3
-    and @runs[0][0] != '0'
-    and @runs[1].size == 3
+spec fn could_be_thousands(numeral: Numeral) -> Bool {
+  numeral.marks.size == 1
+    and numeral.marks[0] is '.' | ','
+    and 1 <= numeral.runs[0].size <= 3
+    and numeral.runs[0][0] != '0'
+    and numeral.runs[1].size == 3
 }
 
 // The only mark is the field's group separator. More than zeros come before it, and three or more
 // digits after it.
-spec fn Numeral.could_be_own_thousands(self, format: Format) -> Bool {
-  @marks.size == 1
-    and @marks[0] == format.group_separator
-    and @runs[1].size >= 3
-    and any digit in @runs[0].bytes { digit != '0' }
+spec fn could_be_own_thousands(numeral: Numeral, format: Format) -> Bool {
+  numeral.marks.size == 1
+    and numeral.marks[0] == format.group_separator
+    and numeral.runs[1].size >= 3
+    and any digit in numeral.runs[0].bytes { digit != '0' }
 }
 
 spec fn is_amount_in(amount: Amount, text: [u8]) -> Bool {
   amount.units.value() == units_in(text) and amount.places == places_in(text)
 }
-
-fn scan(text: Str, format: Format) -> Numeral? {
-  claim if result is some(numeral) and signs_in(numeral.marks).size == 0 {
-    not has_two_signs(text, format)
-      and (numeral.sign.symbol == "-" or not has_minus(text, format))
-      and (numeral.sign.symbol == "" or not has_plus(text, format))
-      and (numeral.sign is not :unsigned or not has_sign(text, format))
-  }
-
-  chars = without_hints(text)
-  bare = try unwrap(chars, without_hints(format.prefix), without_hints(format.suffix))
-  var runs: List<Text> = [""], marks = List<Char>()
-  for at, c in bare.body {
-    invariant signs_in(marks) == signs_in(bare.body[..at])
-
-    if unicode.digit_value(c) is some(digit) {
-      proof no_sign_is_a_digit(c)
-      runs[marks.size].add_int(digit)
-    } else {
-      marks.push(with_plain_space(c))
-      runs.push("")
-    }
-  }
-
-  if runs.all(run => run.is_empty()) { return none }
-  Numeral { sign: bare.sign, runs, marks, has_prefix_dot: bare.has_prefix_dot }
-}
-
-proof fn no_sign_is_a_digit(c: Char) {
-  claim if counts_as_sign(c) { unicode.digit_value(c) is none }
-
-  prove unicode.digit_value('\u{2212}') is none
-  prove unicode.digit_value('\u{2013}') is none
-  prove unicode.digit_value('\u{ff0d}') is none
-}
-
-// Reads every mark as a group separator.
-fn Numeral.as_whole(self, format: Format) -> Text? {
-  if is_whole_part(@runs, @marks, format) { @sign.symbol + @runs.join("") } else { none }
-}
-
-// Reads the last mark as the decimal separator.
-fn Numeral.as_fraction(self, format: Format) -> Text? {
-  point = try @marks.last()
-  (groups, fraction) = (@runs[..@marks.size], @runs[@marks.size])
-  separators = @marks[..@marks.size - 1]
-  if not format.could_be_point(point) or separators.has(point) { return none }
-  if not is_whole_part(groups, separators, format) { return none }
-
-  // Where commas group, ",500" is likelier to be the end of a longer number than a half.
-  if point == format.group_separator and groups[0].is_empty() { return none }
-  "{@sign.symbol}{groups.join("")}.{fraction}"
-}
-
-// "1,234" isn't plausibly a fraction in a field that writes 1234 just so, and has only two places.
-fn Numeral.is_plainly_whole(self, format: Format, places: Size) -> Bool {
-  is_own_grouping(@runs, @marks, format) and @runs[@marks.size].size > places
-}
-
-// Where commas group, "1000,000" may be a million that lacks a comma. "0,500" can only be a half.
-fn Numeral.could_be_misgrouped(self, format: Format) -> Bool {
-  @marks == [format.group_separator]
-    and @runs[1].size >= 3
-    and @runs[0].bytes.any(digit => digit != '0')
-}
-
-fn is_whole_part(groups: [Text], separators: [Char], format: Format) -> Bool {
-  first = separators.first() else return true
-  if is_own_grouping(groups, separators, format) { return true }
-  format.could_group(first)
-    and separators.all(separator => separator == first)
-    and (has_sizes(groups, [3]) or has_sizes(groups, [3, 2]))
-}
-
-fn is_own_grouping(groups: [Text], separators: [Char], format: Format) -> Bool {
-  separators.all(separator => separator == with_plain_space(format.group_separator))
-    and has_sizes(groups, format.group_sizes)
-}
-
-// The first group may be short, but can't be only zeros, since nobody writes 500 as "0,500".
-fn has_sizes(groups: [Text], sizes: [Int]) -> Bool {
-  repeating = sizes.last() else return false
-  for at, group in groups {
-    size = sizes.get(groups.size - 1 - at) else repeating
-    fits = if at == 0 { 1 <= group.trim_start_chars("0").size <= size } else { group.size == size }
-    if not fits { return false }
-  }
-
-  true
-}
-
-// Programs swap one kind of space for another as text is copied.
-fn with_plain_space(c: Char) -> Char {
-  if is_group_space(c) { ' ' } else { c }
-}
-
-fn amount_of(reading: Str) -> Amount { Amount.read(reading) else panic("a reading has a digit") }
