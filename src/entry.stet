@@ -24,9 +24,9 @@ pub type Motion = left | right | start | end
 
 pub fn Entry.new(places: Size) -> Entry { Entry { places } }
 
-pub fn Entry.selection_start(self) -> Size { min(@anchor, @caret) }
+fn Entry.selection_start(self) -> Size { min(@anchor, @caret) }
 
-pub fn Entry.selection_end(self) -> Size { max(@anchor, @caret) }
+fn Entry.selection_end(self) -> Size { max(@anchor, @caret) }
 
 pub fn Entry.has_unselected_digit(self) -> Bool {
   @unselected().bytes.any(symbol => symbol.is_digit())
@@ -34,9 +34,11 @@ pub fn Entry.has_unselected_digit(self) -> Bool {
 
 pub fn Entry.has_unselected_minus(self) -> Bool { @unselected().starts_with("-") }
 
-fn Entry.unselected(self) -> Text {
-  @symbols[..@selection_start()] + @symbols[@selection_end()..]
-}
+fn Entry.unselected(self) -> Text { @before_selection() + @after_selection() }
+
+fn Entry.before_selection(self) -> Str { @symbols[..@selection_start()] }
+
+fn Entry.after_selection(self) -> Str { @symbols[@selection_end()..] }
 
 pub fn Entry.select(edit self, anchor: Size, caret: Size) {
   require anchor <= @symbols.size, caret <= @symbols.size
@@ -77,7 +79,7 @@ pub fn Entry.insert(edit self, inserted: Str) fails Refusal {
   claim if fails { identical(self, old self) }
 
   caret = @selection_start() + inserted.size
-  var next = @symbols[..@selection_start()] + inserted + @symbols[@selection_end()..]
+  var next = @before_selection() + inserted + @after_selection()
   if next.find_last('-') is some(at) and at > 0 { fail :misplaced_minus }
   if next.find('.') is some(point) {
     if next.find_last('.') != point { fail :second_point }
@@ -109,7 +111,7 @@ pub fn Entry.paste(edit self, pasted: Str) fails Refusal {
   claim if succeeds { @has_number() and @has_number_after_pasting(before, pasted) }
   claim if fails { identical(self, old self) }
 
-  (head, tail) = (@symbols[..@selection_start()], @symbols[@selection_end()..])
+  (head, tail) = (@before_selection(), @after_selection())
   kept = if @places > 0 {
     without_spare_zeros(head, pasted, @places)
   } else {
@@ -143,7 +145,7 @@ pub fn Entry.delete(edit self, motion: Motion) {
   (@symbols, @anchor, @caret) = (@unselected(), start, start)
 }
 
-// What lies before the selection.
+// What lies before the selection, as the claims say it. The code slices for itself.
 pub spec fn Entry.head(self) -> [u8] { @symbols.bytes[..min(@anchor, @caret)] }
 
 // What lies after the selection.
