@@ -7,7 +7,7 @@ import ./meaning {
   digits_in, is_start_of_number, is_written_as, places_in, units_in, without_bare_point,
 }
 import ./refusal { Refusal }
-import ./zeros { is_all_zeros, without_spare_zeros, without_zero_fraction }
+import ./zeros { can_make_way, fit_paste }
 
 // `symbols` is plain text such as "-1234.5", or the start of some, such as "-" or "12.". The caret
 // and the anchor count symbols, and the ones between them are selected.
@@ -59,7 +59,8 @@ pub fn Entry.move(edit self, motion: Motion, is_selecting: Bool) {
   @select(if is_selecting { @anchor } else { caret }, caret)
 }
 
-// Replaces the selection, and leaves the caret after the new symbols.
+// Replaces the selection, and leaves the caret after the new symbols. The entry's own zeros may
+// make way for them, as zeros.stet says.
 pub fn Entry.insert(edit self, inserted: Str) fails Refusal {
   require every symbol in inserted.bytes { symbol is '0'..='9' | '-' | '.' }
 
@@ -85,11 +86,9 @@ pub fn Entry.insert(edit self, inserted: Str) fails Refusal {
     if next.find_last('.') != point { fail :second_point }
     if @places == 0 { fail :too_many_places }
 
-    // Zeros at the end of a fraction make way, or nobody could type the cents into "12.00".
     limit = point + 1 + @places
     if next.size > limit {
-      is_padding = @symbols.has('.') and caret <= limit and is_all_zeros(next.bytes[limit..])
-      if not is_padding { fail :too_many_places }
+      if not can_make_way(@symbols, next, caret, limit) { fail :too_many_places }
       next.truncate(limit)
     }
   }
@@ -111,15 +110,10 @@ pub fn Entry.paste(edit self, pasted: Str) fails Refusal {
   claim if succeeds { @has_number() and @has_number_after_pasting(before, pasted) }
   claim if fails { identical(self, old self) }
 
-  (head, tail) = (@before_selection(), @after_selection())
-  kept = if @places > 0 {
-    without_spare_zeros(head, pasted, @places)
-  } else {
-    without_zero_fraction(head, pasted, tail)
-  }
+  fitted = fit_paste(@before_selection(), pasted, @after_selection(), @places)
 
   // allow(slow-guard): it's one more pass over text that has just been scanned.
-  @insert(kept)
+  @insert(fitted)
   prove if @places > 0 { @has_number_after_pasting(before, pasted) } by {
     if @symbols.bytes != spelled {
       meaning.spare_zeros_add_nothing(spelled, @symbols.find_or_end('.'), @places)

@@ -1,12 +1,28 @@
-// Drops the zeros at a paste's end that the field has no places for. `head` and `tail` are the
-// entry's symbols before and after the paste. What can't be dropped is left in, to be refused.
+// Drops zeros that the field has no places for, but only if the number stays the same. What can't
+// be dropped is left in, and Entry.insert refuses it. There are two stages:
+//
+// 1. `fit_paste` drops the zeros at the end of a paste, before it's inserted. So "500" goes in
+//    after "12." as "50". Keys skip this stage, since a typed zero is meant to be seen.
+// 2. `can_make_way` lets any insertion push the entry's own zeros off its end. So "5" after the
+//    point of "12.00" gives "12.50".
+//
+// One paste may need both, as "500" does after the point of "12.00".
 
 import ./meaning {
   digits_in, is_start_of_number, is_written_as, places_in, units_in, without_bare_point,
 }
 
-// For a field with places. The point may be the paste's own, or the entry's.
-pub fn without_spare_zeros(head: Str, pasted: Str, places: Size) -> Text {
+// Returns what to insert for a paste. `head` and `tail` are the entry's symbols before and after
+// it.
+pub fn fit_paste(head: Str, pasted: Str, tail: Str, places: Size) -> Text {
+  proved require is_start_of_number(head, places), pasted.bytes.any(symbol => symbol.is_digit())
+  proved require places > 0 or not tail.has('.')
+
+  if places > 0 { fit_to_places(head, pasted, places) } else { fit_to_whole(head, pasted, tail) }
+}
+
+// Cuts the paste at the last place. The point may be the paste's own, or the entry's.
+fn fit_to_places(head: Str, pasted: Str, places: Size) -> Text {
   proved require is_start_of_number(head, places)
 
   claim pasted.starts_with(result) and is_all_zeros(pasted.bytes[result.size..])
@@ -19,8 +35,9 @@ pub fn without_spare_zeros(head: Str, pasted: Str, places: Size) -> Text {
   if pasted.size > room and is_all_zeros(pasted.bytes[room..]) { pasted[..room] } else { pasted }
 }
 
-// For a field with no places, where the point has to go too.
-pub fn without_zero_fraction(head: Str, pasted: Str, tail: Str) -> Text {
+// With no places, the point has to go along with its zeros. If the entry would be left with no
+// digit, a 0 stands in for them.
+fn fit_to_whole(head: Str, pasted: Str, tail: Str) -> Text {
   proved require not head.has('.'), not tail.has('.'), pasted.bytes.any(symbol => symbol.is_digit())
 
   spec spelled = head.bytes + pasted.bytes + tail.bytes
@@ -45,6 +62,8 @@ pub fn without_zero_fraction(head: Str, pasted: Str, tail: Str) -> Text {
   // no fraction is only punctuation.
   digits = (head + whole).trim_prefix("-") + tail
   if not (fraction.is_empty() or tail.is_empty() or is_all_zeros(digits)) { return pasted }
+
+  // ".00" is the number 0, so it mustn't leave an entry that has no value.
   kept = if digits.is_empty() { whole + "0" } else { whole }
 
   prove if is_all_zeros(digits) {
@@ -62,4 +81,13 @@ pub fn without_zero_fraction(head: Str, pasted: Str, tail: Str) -> Text {
   kept
 }
 
-pub fn is_all_zeros(symbols: [u8]) -> Bool { symbols.all(symbol => symbol == '0') }
+// Says whether `next`, which is what an insertion makes of `earlier`, may be cut to `limit`
+// symbols. Without that, nobody could type the cents into "12.00". Only zeros after the caret go,
+// and not if the point is new, since they were whole digits then.
+pub fn can_make_way(earlier: Str, next: Str, caret: Int, limit: Size) -> Bool {
+  require limit <= next.size
+
+  earlier.has('.') and caret <= limit and is_all_zeros(next.bytes[limit..])
+}
+
+fn is_all_zeros(symbols: [u8]) -> Bool { symbols.all(symbol => symbol == '0') }
