@@ -34,6 +34,7 @@ pub fn scan(text: Str, format: Format) -> Numeral? {
   var runs: List<Text> = [""], marks = List<Char>()
   for at, c in bare.body {
     invariant signs_in(marks) == signs_in(bare.body[..at])
+    invariant runs[marks.size].is_empty() or (at > 0 and unicode.is_digit(bare.body[at - 1]))
 
     if unicode.digit_value(c) is some(digit) {
       proof no_sign_is_a_digit(c)
@@ -79,7 +80,7 @@ pub fn Numeral.as_fraction(self, format: Format) -> Text? {
 pub fn Numeral.without_marks(self) -> Text { @sign.symbol + @runs.join("") }
 
 pub fn Numeral.without_last_mark(self) -> Numeral {
-  require not @marks.is_empty()
+  require not @marks.is_empty(), @sign is not :minus_or_cents
 
   Numeral { ..self, runs: @runs[..@marks.size], marks: @marks[..@marks.size - 1] }
 }

@@ -46,6 +46,10 @@ pub fn unwrap(chars: [Char], prefix: [Char], suffix: [Char]) -> Bare? {
     pluses_in(chars) <= pluses_in(prefix) + pluses_in(suffix) + pluses_in(bare.body)
   }
 
+  claim if result is some(bare) and bare.sign is :minus_or_cents {
+    if bare.body.last() is some(last) { not unicode.is_digit(last) }
+  }
+
   // There are three layers: the affixes that are outside the sign, the sign, and the other affixes.
   (outer_prefix, inner_prefix) = outer_and_inner(prefix, chars.starts_with(prefix))
   (outer_suffix, inner_suffix) = outer_and_inner(suffix, is_suffix_outermost(chars, suffix))
@@ -136,6 +140,7 @@ fn is_break(c: Char) -> Bool { c is '\t'..='\r' | '\u{85}' | '\u{2028}' | '\u{20
 
 fn trimmed(chars: [Char]) -> [Char] {
   claim signs_in(result) == signs_in(chars)
+  claim if chars.last() is some(last) and not last.is_space() { result.last() == last }
 
   var rest = chars
   while rest.first() is some(c) and c.is_space() { rest = rest[1..] }
@@ -144,6 +149,7 @@ fn trimmed(chars: [Char]) -> [Char] {
 
 fn trimmed_end(chars: [Char]) -> [Char] {
   claim signs_in(result) == signs_in(chars)
+  claim if result.last() is some(last) { not last.is_space() }
 
   var rest = chars
   while rest.last() is some(c) and c.is_space() { rest = rest[..rest.size - 1] }
