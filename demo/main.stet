@@ -53,9 +53,9 @@ fn paste(edit field: Field, text: Str) {
     Console.print("{"paste {text}".pad_end(20)}refused: {refusal}")
 
     // A real program would ask which was meant. This user picks the first.
-    if refusal is :ambiguous(whole, _) {
-      field.paste_amount(whole)
-      draw("pick {whole}", field)
+    if refusal is :ambiguous(first, _) {
+      field.paste_amount(first)
+      draw("pick {first}", field)
     }
 
     return

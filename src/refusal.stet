@@ -2,9 +2,9 @@
 
 import ./amount { Amount }
 
-// `:ambiguous` holds a paste read as a whole number, and then as one with a fraction. For a price
-// such as "100,-", it holds the positive number and then the negative one. `:misplaced_minus`
-// is also for a paste with a plus, where the entry's own minus would stay.
+// `:ambiguous` holds a paste's two readings. They're a whole number and then a fraction, as for
+// "1.500", or a price and then a debt, as for "100,-". `:misplaced_minus` is also for a paste with
+// a plus, where the entry's own minus would stay.
 pub type Refusal =
   | unexpected_key(Char)
   | misplaced_minus
@@ -21,7 +21,7 @@ pub Refusal is Shown {
       :second_point => "there's already a decimal separator"
       :too_many_places => "that would be too many decimal places"
       :not_a_number => "that isn't a number"
-      :ambiguous(whole, fraction) => "that could be {whole} or {fraction}"
+      :ambiguous(first, second) => "that could be {first} or {second}"
     }
   }
 }

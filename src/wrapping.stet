@@ -19,8 +19,7 @@ pub table Sign    | symbol: Str | may_be_price: Bool {
   minus_or_suffix | "-"         | true
 }
 
-// `has_prefix_dot` says that the body starts with a dot that may belong to the prefix, as in
-// "Rs.5".
+// With `has_prefix_dot`, the body starts with a dot that may belong to the prefix, as in "Rs.500".
 pub data Bare { sign: Sign, body: [Char], has_prefix_dot: Bool }
 
 // Any other affix or sign is left in the body, to be refused, because it may change the meaning, as
@@ -61,7 +60,8 @@ pub fn unwrap(chars: [Char], prefix: [Char], suffix: [Char]) -> Bare? {
   Bare { sign, body, has_prefix_dot: could_take_dot(prefix) and after_prefix?.first() == '.' }
 }
 
-// A sign that can be outermost is, so with the suffix "-", "5--" is 5, the suffix and then a minus.
+// Text that ends in the suffix has it outside the sign, unless a sign comes first or a minus could
+// follow the suffix. So with the suffix "-", "5--" is the number, the suffix and then a minus.
 fn is_suffix_outermost(chars: [Char], suffix: [Char]) -> Bool {
   if suffix.is_empty() or not chars.ends_with(suffix) { return false }
   (rest, last) = (chars[..chars.size - 1], chars[chars.size - 1])
@@ -108,16 +108,15 @@ fn split_sign(chars: [Char], suffix: [Char]) -> (Sign, [Char])? {
   (:unsigned, chars)
 }
 
-// Takes what follows the minus. A prefix has no digit, so the number starts at the
-// first one.
+// `chars` is what follows the minus. A prefix has no digit, so the number starts at the first one.
 fn split_leading_minus(chars: [Char]) -> (Sign, [Char])? {
   gap = chars[..chars.find_where(c => unicode.is_digit(c)) else chars.size]
   if gap.any(is_break) { return none }
   (:minus, trimmed(chars))
 }
 
-// Takes what comes before the minus. A suffix such as "m2" has a digit of its own,
-// so the number ends where the suffix and the spaces begin.
+// `chars` is what comes before the minus. A suffix such as "m2" has a digit of its own, so the
+// number is found by cutting the suffix and the spaces off the end. What was cut is the gap.
 fn split_trailing_minus(chars: [Char], suffix: [Char]) -> (Sign, [Char])? {
   from chars
 

@@ -12,8 +12,7 @@ import ./meaning {
   digits_in, is_start_of_number, is_written_as, places_in, units_in, without_bare_point,
 }
 
-// Returns what to insert for a paste. `head` and `tail` are the entry's symbols before and after
-// it.
+// Returns what to insert for a paste that goes between the entry's `head` and `tail`.
 pub fn fit_paste(head: Str, pasted: Str, tail: Str, places: Size) -> Text {
   proved require is_start_of_number(head, places), pasted.bytes.any(symbol => symbol.is_digit())
   proved require places > 0 or not tail.has('.')
