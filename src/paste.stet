@@ -55,7 +55,11 @@ fn judge(numeral: Numeral, format: Format, entry: Entry) -> Text fails Refusal {
   // Nobody's "1.234" or "1,234" is silently taken for a thousand times more or less. The one
   // exception is this field's own group separator, if the field has no room for three places.
   claim if could_be_thousands(numeral) and (entry.places >= 3 or mark != format.group_separator) {
-    if sign.may_be_price { fails :not_a_number } else { is_second_sign or fails :ambiguous(_, _) }
+    if sign is :minus_or_suffix {
+      fails :not_a_number
+    } else {
+      is_second_sign or fails :ambiguous(_, _)
+    }
   }
 
   // Nor is it ever taken for a fraction, in any field. And however many digits there are, the
@@ -71,7 +75,7 @@ fn judge(numeral: Numeral, format: Format, entry: Entry) -> Text fails Refusal {
     succeeds
       or is_beside_digits
       or is_second_sign
-      or sign.may_be_price
+      or sign is :minus_or_suffix
       or (fails :ambiguous(whole, fraction)
         and is_amount_in(whole, all_digits)
         and is_amount_in(fraction, with_point))
