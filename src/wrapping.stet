@@ -116,14 +116,13 @@ fn split_leading_minus(chars: [Char]) -> (Sign, [Char])? {
 }
 
 // `chars` is what comes before the minus. A suffix such as "m2" has a digit of its own, so the
-// number is found by cutting the suffix and the spaces off the end. What was cut is the gap.
+// number is found by cutting the suffix off the end. A break may be on either side of that cut.
 fn split_trailing_minus(chars: [Char], suffix: [Char]) -> (Sign, [Char])? {
   from chars
 
   inside = trimmed_end(chars)
-  number = trimmed_end(inside.strip_suffix(suffix) else inside)
-  gap = chars[number.size..]
-  if gap.any(is_break) { return none }
+  number = inside.strip_suffix(suffix) else inside
+  if ends_in_break(number) or chars[number.size..].any(is_break) { return none }
 
   has_suffix = number.size < inside.size
   sign: Sign = match inside.last() {
@@ -133,6 +132,11 @@ fn split_trailing_minus(chars: [Char], suffix: [Char]) -> (Sign, [Char])? {
   }
 
   (sign, inside)
+}
+
+// Says whether there's a break among the spaces at the end.
+fn ends_in_break(chars: [Char]) -> Bool {
+  chars.last_where(c => is_break(c) or not c.is_space()) is some(last) and is_break(last)
 }
 
 fn is_break(c: Char) -> Bool { c is '\t'..='\r' | '\u{85}' | '\u{2028}' | '\u{2029}' }
