@@ -23,7 +23,8 @@ pub table Sign    | symbol: Str | may_be_price: Bool {
 pub data Bare { sign: Sign, body: [Char], has_prefix_dot: Bool }
 
 // Any other affix or sign is left in the body, to be refused, because it may change the meaning, as
-// in "5k", "(-5)" or another currency. Returns none if the minus belongs to another cell or line.
+// in "5k", "(-5)" or another currency. Returns none if the minus is in another cell or on another
+// line, since that's how a spreadsheet shows a zero.
 pub fn unwrap(chars: [Char], prefix: [Char], suffix: [Char]) -> Bare? {
   from chars
 
@@ -53,11 +54,20 @@ pub fn unwrap(chars: [Char], prefix: [Char], suffix: [Char]) -> Bare? {
   (outer_prefix, inner_prefix) = outer_and_inner(prefix, chars.starts_with(prefix))
   (outer_suffix, inner_suffix) = outer_and_inner(suffix, is_suffix_outermost(chars, suffix))
   signed = without_affixes(chars, outer_prefix, outer_suffix)
-  (sign, inside) = try split_sign(signed, inner_suffix)
-  body = without_affixes(inside, inner_prefix, inner_suffix)
+  has_outer_dot = starts_with_prefix_dot(chars, outer_prefix)
 
-  after_prefix = chars.strip_prefix(prefix) else inside.strip_prefix(prefix)
-  Bare { sign, body, has_prefix_dot: could_take_dot(prefix) and after_prefix?.first() == '.' }
+  // Only the suffix can be inside a minus that comes after the number.
+  if signed.last() is some(last) and is_minus(last) and not is_sign(signed[0]) {
+    (sign, body) = try split_trailing_minus(signed, inner_suffix)
+    return Bare { sign, body, has_prefix_dot: has_outer_dot }
+  }
+
+  (sign, inside) = try split_leading_sign(signed)
+  Bare {
+    sign,
+    body: without_affixes(inside, inner_prefix, inner_suffix),
+    has_prefix_dot: has_outer_dot or starts_with_prefix_dot(inside, inner_prefix),
+  }
 }
 
 // Text that ends in the suffix has it outside the sign, unless a sign comes first or a minus could
@@ -87,11 +97,9 @@ fn without_affixes(chars: [Char], prefix: [Char], suffix: [Char]) -> [Char] {
   trimmed(inside)
 }
 
-// Returns the outermost sign, and what it applies to, which may still end in the suffix. Returns
-// none if a break parts a minus from the number, since a spreadsheet shows a zero as a lone minus.
-fn split_sign(chars: [Char], suffix: [Char]) -> (Sign, [Char])? {
-  from chars
-
+// Takes off a plus, a minus or brackets, if the text starts with one. Returns none if a break parts
+// a minus from the number, which starts at the first digit, since a prefix has none.
+fn split_leading_sign(chars: [Char]) -> (Sign, [Char])? {
   claim if result is some((sign, inside)) {
     signs_in(chars).size <= signs_in(inside).size + 1
       and minuses_in(chars) == minuses_in(inside) + (if sign.symbol == "-" { 1 } else { 0 })
@@ -100,29 +108,37 @@ fn split_sign(chars: [Char], suffix: [Char]) -> (Sign, [Char])? {
 
   first = chars.first() else return (:unsigned, chars)
   if first == '+' { return (:plus, trimmed(chars[1..])) }
-  if is_minus(first) { return split_leading_minus(chars[1..]) }
+  if first == '(' and chars.last() == ')' { return (:minus, trimmed(chars[1..chars.size - 1])) }
+  if not is_minus(first) { return (:unsigned, chars) }
 
-  (rest, last) = (chars[..chars.size - 1], chars[chars.size - 1])
-  if first == '(' and last == ')' { return (:minus, trimmed(rest[1..])) }
-  if is_minus(last) { return split_trailing_minus(rest, suffix) }
-  (:unsigned, chars)
-}
-
-// `chars` is what follows the minus. A prefix has no digit, so the number starts at the first one.
-fn split_leading_minus(chars: [Char]) -> (Sign, [Char])? {
   gap = chars[..chars.find_where(c => unicode.is_digit(c)) else chars.size]
   if gap.any(is_break) { return none }
-  (:minus, trimmed(chars))
+  (:minus, trimmed(chars[1..]))
 }
 
-// `chars` is what comes before the minus. A suffix such as "m2" has a digit of its own, so the
-// number is found by cutting the suffix off the end. A break may be on either side of that cut.
+// Takes off the minus at the end, and the suffix if that's just before it. Returns none if a break
+// parts the minus from the number.
 fn split_trailing_minus(chars: [Char], suffix: [Char]) -> (Sign, [Char])? {
   from chars
 
-  inside = trimmed_end(chars)
-  number = inside.strip_suffix(suffix) else inside
-  if ends_in_break(number) or chars[number.size..].any(is_break) { return none }
+  require chars.last() is some(minus) and is_minus(minus)
+
+  claim if result is some((_, number)) {
+    signs_in(chars).size <= signs_in(number).size + signs_in(suffix).size + 1
+      and minuses_in(chars) > 0
+      and pluses_in(chars) <= pluses_in(number) + pluses_in(suffix)
+  }
+
+  inside = trimmed_end(chars[..chars.size - 1])
+  rest = inside.strip_suffix(suffix) else inside
+  number = trimmed_end(rest)
+  prove signs_in(chars) == signs_in(inside) + [chars[chars.size - 1]]
+  prove rest == inside or signs_in(inside) == signs_in(number) + signs_in(suffix)
+
+  // Only the end has been cut, so the gap is all that follows the number. Looking for the last
+  // digit wouldn't do, since a suffix such as "m2" has one.
+  gap = chars[number.size..]
+  if gap.any(is_break) { return none }
 
   has_suffix = number.size < inside.size
   sign: Sign = match inside.last() {
@@ -131,19 +147,13 @@ fn split_trailing_minus(chars: [Char], suffix: [Char]) -> (Sign, [Char])? {
     else => :minus
   }
 
-  (sign, inside)
-}
-
-// Says whether there's a break among the spaces at the end.
-fn ends_in_break(chars: [Char]) -> Bool {
-  chars.last_where(c => is_break(c) or not c.is_space()) is some(last) and is_break(last)
+  (sign, number)
 }
 
 fn is_break(c: Char) -> Bool { c is '\t'..='\r' | '\u{85}' | '\u{2028}' | '\u{2029}' }
 
 fn trimmed(chars: [Char]) -> [Char] {
   claim signs_in(result) == signs_in(chars)
-  claim if chars.last() is some(last) and not last.is_space() { result.last() == last }
 
   var rest = chars
   while rest.first() is some(c) and c.is_space() { rest = rest[1..] }
@@ -152,7 +162,7 @@ fn trimmed(chars: [Char]) -> [Char] {
 
 fn trimmed_end(chars: [Char]) -> [Char] {
   claim signs_in(result) == signs_in(chars)
-  claim if result.last() is some(last) { not last.is_space() }
+  claim chars.starts_with(result)
 
   var rest = chars
   while rest.last() is some(c) and c.is_space() { rest = rest[..rest.size - 1] }
@@ -188,4 +198,6 @@ table is_hint(c: Char) -> Bool {
 }
 
 // People write "Rs." for "Rs" and "₹." for "₹", but add no dot to a prefix that ends in one.
-fn could_take_dot(prefix: [Char]) -> Bool { prefix.last() is some(last) and last != '.' }
+fn starts_with_prefix_dot(chars: [Char], prefix: [Char]) -> Bool {
+  prefix.last() is some(last) and last != '.' and chars.strip_prefix(prefix)?.first() == '.'
+}
